@@ -1,0 +1,19 @@
+# Notes
+
+## Open questions
+
+1. **Where are B1 and B2 mounted?** SPEC.md puts two lamp pairs after the curtain, but starts muting only once all four have broken. A pallet that reaches the curtain before B1 and B2 therefore trips the line. The program keeps the rule as written, which is the safer reading. So a pallet passes only if it breaks B2 before the first beam and leaves the last lamp after the last beam, as with lamps that are aimed diagonally through the curtain. If muting should start at A2, with B1 and B2 confirming it, the rule has to change.
+2. **Should a silent sensor trip the line?** SPEC.md gives no heartbeat, so a sensor that dies keeps its last reading, and a dead beam can't stop the line.
+3. **What should a sensor do when it restarts?** If it counts from 0 again, its events are older ones, which SPEC.md says to ignore, even a beam break. Each reply gives the highest number so far, and the sensor has to go on from there.
+4. **Who may send events?** SPEC.md names no authentication, so anyone who can reach a port can act as a sensor or as the panel.
+5. **How is the line stopped?** SPEC.md names no output. The line's controller asks for the state over UDP, and has to stop on `tripped` or on no answer.
+
+## Rules that must always hold
+
+1. Muting starts only after A1, A2, B1 and B2 break in exactly that order, each within its window of the one before.
+2. A beam break while the curtain is not muted always trips the line.
+3. A trip stays latched until a reset arrives while every beam and lamp is clear.
+4. A repeated or older sequence number from a sensor never changes the state.
+5. Muting always ends by its maximum time.
+6. The line is never muted while it is tripped.
+7. Every muting cycle and every trip is logged, each trip with its cause.
