@@ -1,0 +1,31 @@
+// Checks the built server on real sockets and a real clock. It runs in an empty folder, with the
+// program's path in PROGRAM and a free port in PORT.
+import exec
+import net
+import settings
+import tasks
+
+fn connect(port: net.Port) -> net.Socket {
+  :ok(socket) = Udp.connect("127.0.0.1", port) else panic("couldn't open a socket")
+  socket
+}
+
+fn expect_reply(socket: net.Socket, request: Str, expected: Str) {
+  if Udp.write(socket, request) is not :sent { panic("couldn't send {request}") }
+  var reply = List<u8>()
+  _ = tasks.limit_waits(10s, () => Udp.receive(socket, edit reply, 512))
+  if reply != "{expected}\n" { panic("{request} got {reply.utf8_lossy()}, not {expected}") }
+}
+
+fn main() {
+  program = Env.get("PROGRAM") else panic("PROGRAM isn't set")
+  port = settings.port("PORT") else panic("PORT isn't set")
+  command = exec.any_program(program, ["--sensors", "127.0.0.1:{port}"])
+  :started(server) = exec.start(command, exec.Start { output: :pipe, error: :inherit })
+    else panic("the server didn't start")
+  if Exec.stream(server, :output)?.next() is none { panic("the server didn't start") }
+
+  expect_reply(connect(port), "status 1", "status 1 ok tripped startup")
+
+  if exec.stop(server, :term, 10s) is not :exited(0) { panic("the server didn't stop cleanly") }
+}
