@@ -5,27 +5,47 @@ import net
 import serving
 import tasks
 import server/mailbox
+import ./curtain { Settings }
 import ./listeners
+import ./sensors { BeamNumber }
 import ./supervisor { Requests }
 
 // Lets pallets through a light curtain, and trips the line for anything else.
 data Options is cli.Cli {
   sensors: net.Address,  // where the lamps and the beams send their events
+  panel: net.Address,    // where the reset panel sends its resets
+  beams: BeamNumber,     // how many beams the curtain has
 }
+
+fn Options.settings(self) -> Settings { Settings { beams: @beams } }
 
 // The exit code is 2 for a bad option, and 1 for any other failure.
 fn main() {
   options = cli.read<Options>("muting-supervisor")
   _serving = serving.begin()
-  sensors = net.listen_udp(options.sensors.host, options.sensors.port)
+  sensor_socket = net.listen_udp(options.sensors.host, options.sensors.port)
+  panel_socket = net.listen_udp(options.panel.host, options.panel.port)
   Console.line("ready")
 
-  // Whichever of these tasks ends first stops the others.
   with Requests = mailbox.new() {
     stopped = tasks.cancel_when(
       () => Signal.wait_for_term(),
-      () => tasks.cancel_when(() => supervisor.run(), () => listeners.serve(sensors)),
+      () => serve(options.settings(), sensor_socket, panel_socket),
     )
     if stopped is not :stop { fail error.other("a socket failed") }
   }
+}
+
+// If one task ends, so do the others. A supervisor that can't hear the beams mustn't go on saying
+// that the line may run.
+fn serve(settings: Settings, sensor_socket: net.Socket, panel_socket: net.Socket) {
+  tasks.cancel_when(
+    () => supervisor.run(settings),
+    () => {
+      tasks.cancel_when(
+        () => listeners.serve(:sensors, sensor_socket),
+        () => listeners.serve(:panel, panel_socket),
+      )
+    },
+  )
 }

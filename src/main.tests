@@ -1,11 +1,14 @@
 // These tests run the real main on a simulated network and clock.
-import server/scenarios { checkpoint, send_sigterm, udp_connect_to, write_bytes }
+import server/scenarios { checkpoint, kill, send_sigterm, start, udp_connect_to, write_bytes }
 
 with scenarios
 
+const flags = "--sensors 127.0.0.1:8090 --panel 127.0.0.1:8091 --beams 2"
+
 fn with_server(scenario: fn()) {
-  scenarios.run(main, settings: ["--sensors", "127.0.0.1:8090"], () => {
+  scenarios.run(main, settings: flags.words().list(), () => {
     udp_connect_to("sensors", 8090)
+    udp_connect_to("panel", 8091)
     scenario()
   })
 }
@@ -13,6 +16,15 @@ fn with_server(scenario: fn()) {
 // Returns the reply, which is empty if none comes.
 fn send(client: Str, datagram: Str) -> Text {
   write_bytes(client, datagram, 100ms).bytes().utf8_lossy().trim()
+}
+
+// Each sensor uses the number 1, and so does the panel.
+fn start_line() {
+  for label in ["A1", "A2", "B1", "B2", "beam1", "beam2"] {
+    expect send("sensors", "{label} 1 clear") == "{label} 1 ok tripped startup"
+  }
+
+  expect send("panel", "reset 1") == "reset 1 ok guarding"
 }
 
 test "the line starts tripped" {
@@ -25,6 +37,39 @@ test "a datagram that isn't a request gets no reply" {
   with_server(() => {
     expect send("sensors", each("hello", "status", "status -1", "status 1 ok guarding")) == ""
     expect send("sensors", "status 1") == "status 1 ok tripped startup"
+  })
+}
+
+test "a person stops the line until the curtain is clear and the panel resets it" {
+  with_server(() => {
+    start_line()
+    expect send("sensors", "beam2 2 broken") == "beam2 2 ok tripped beam_broken"
+    expect send("panel", "reset 2") == "reset 2 refused tripped beam_broken"
+    expect send("sensors", "beam2 3 clear") == "beam2 3 ok tripped beam_broken"
+    expect send("panel", "reset 2") == "reset 2 ignored tripped beam_broken"
+    expect send("panel", "reset 3") == "reset 3 ok guarding"
+    expect send("sensors", "beam2 2 broken") == "beam2 3 ignored guarding"
+  })
+}
+
+test "only the panel's port takes resets, and only the sensors' takes reports" {
+  with_server(() => {
+    start_line()
+    _ = send("sensors", "beam1 2 broken")
+    expect send("panel", "beam1 3 clear") == ""
+    expect send("sensors", "beam1 3 clear") == "beam1 3 ok tripped beam_broken"
+    expect send("sensors", "reset 2") == ""
+    expect send("panel", "status 1") == "status 1 ok tripped beam_broken"
+  })
+}
+
+test "a restart doesn't clear a trip" {
+  with_server(() => {
+    start_line()
+    _ = send("sensors", "beam1 2 broken")
+    kill()
+    start([])
+    expect send("panel", "reset 2") == "reset 2 refused tripped startup"
   })
 }
 

@@ -1,30 +1,47 @@
 // The datagrams. Each is one line of ASCII words, as README.md describes.
-import ./curtain { Phase }
+import ./curtain { Outcome, Phase }
+import ./sensors { Level, Reading, Sensor, SequenceNumber }
 
 pub const max_datagram_size = 512
 
-pub type Request = status(number: Int)
+pub type Request =
+  | report(Sensor, Reading)
+  | reset(SequenceNumber)
+  | status(SequenceNumber)  // The reply repeats the number, so that a late one can be told apart.
 
-pub data Answer { number: Int, phase: Phase }
+pub data Answer { outcome: Outcome, phase: Phase }
 
 pub fn parse_request(datagram: [u8]) -> Request? {
   match (try datagram.utf8()).words().list() {
     ["status", number] => :status(try number.parse_digits(10))
+    ["reset", number] => :reset(try number.parse_digits(10))
+    [label, number, level] => {
+      reading = Reading { number: try number.parse_digits(10), level: try Level.from_name(level) }
+      :report(try Sensor.from_label(label), reading)
+    }
     else => none
   }
 }
 
 // A reply never parses as a request, so two supervisors can't be set answering each other.
 pub fn format_reply(request: Request, answer: Answer) -> Text {
-  name = match request {
-    :status(_) => "status"
+  (name, number): (Text, Int) = match request {
+    :report(sensor, reading) => (sensor.label(), reading.number)
+    :reset(number) => ("reset", number)
+    :status(number) => ("status", number)
   }
 
-  "{name} {answer.number} ok {line_state(answer.phase)}\n"
+  state = line_state(answer.phase)
+  match answer.outcome {
+    :accepted => "{name} {number} ok {state}\n"
+    :ignored(highest) => "{name} {highest} ignored {state}\n"
+    :refused(_) => "{name} {number} refused {state}\n"
+  }
 }
 
 fn line_state(phase: Phase) -> Text {
   match phase {
+    :guarding => "guarding"
     :tripped(cause) => "tripped {cause.name}"
   }
 }

@@ -1,18 +1,23 @@
 // The one task that owns the curtain's state. The listeners call it through a mailbox.
 import server/mailbox
-import ./curtain { Curtain }
+import ./curtain { Curtain, Outcome, Settings }
 import ./protocol { Answer, Request }
 
 pub shared port Requests = mailbox.Mailbox<Request, Answer>
 
 // Answers requests in order of arrival, until it's canceled.
-pub fn run() {
-  state = Curtain.new()
-  mailbox.serve(Requests, request => answer(state, request))
+pub fn run(settings: Settings) {
+  var state = Curtain.new(settings)
+  mailbox.serve(Requests, request => {
+    outcome = apply(edit state, request)
+    Answer { outcome, phase: state.phase }
+  })
 }
 
-fn answer(state: Curtain, request: Request) -> Answer {
+fn apply(edit state: Curtain, request: Request) -> Outcome {
   match request {
-    :status(number) => Answer { number, phase: state.phase }
+    :report(sensor, reading) => state.report(sensor, reading)
+    :reset(number) => state.reset(number)
+    :status(_) => :accepted
   }
 }

@@ -20,12 +20,20 @@ fn expect_reply(socket: net.Socket, request: Str, expected: Str) {
 fn main() {
   program = Env.get("PROGRAM") else panic("PROGRAM isn't set")
   port = settings.port("PORT") else panic("PORT isn't set")
-  command = exec.any_program(program, ["--sensors", "127.0.0.1:{port}"])
+  panel_port = net.Port.of(port.number() + 1) else panic("PORT is too high")
+  flags = "--sensors 127.0.0.1:{port} --panel 127.0.0.1:{panel_port} --beams 1"
+  command = exec.any_program(program, flags.words().map(word => "{word}"))
   :started(server) = exec.start(command, exec.Start { output: :pipe, error: :inherit })
     else panic("the server didn't start")
   if Exec.stream(server, :output)?.next() is none { panic("the server didn't start") }
 
-  expect_reply(connect(port), "status 1", "status 1 ok tripped startup")
+  sensors = connect(port)
+  for label in ["A1", "A2", "B1", "B2", "beam1"] {
+    expect_reply(sensors, "{label} 1 clear", "{label} 1 ok tripped startup")
+  }
+
+  expect_reply(connect(panel_port), "reset 1", "reset 1 ok guarding")
+  expect_reply(sensors, "beam1 2 broken", "beam1 2 ok tripped beam_broken")
 
   if exec.stop(server, :term, 10s) is not :exited(0) { panic("the server didn't stop cleanly") }
 }

@@ -1,0 +1,32 @@
+expect parse_request("B1 12 broken\r\n")
+  == :report(:lamp(:b1), Reading { number: 12, level: :broken })
+
+expect parse_request("beam4096 0 clear")
+  == :report(:beam(4096), Reading { number: 0, level: :clear })
+
+expect parse_request("reset 9223372036854775807") == :reset(Int.max_value())
+
+test "a malformed datagram is no request" {
+  expect parse_request(
+    each(
+      "",
+      "reset",
+      "reset -1",
+      "reset 9223372036854775808",
+      "reset 1 clear",
+      "A1 1",
+      "A1 x clear",
+      "A1 1 open",
+      "A1 1 clear now",
+      "a1 1 clear",
+      "A3 1 clear",
+      "beam 1 clear",
+      "beam0 1 clear",
+      "beam4097 1 clear",
+    )
+  ) is none
+}
+
+test "no reply can be taken for a request" (request: Request, answer: Answer) {
+  expect parse_request(format_reply(request, answer)) is none
+}
