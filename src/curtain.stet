@@ -1,12 +1,20 @@
 // The safety rules, as plain state that uses no clock, socket or log.
-import ./sensors { BeamNumber, Lamp, Reading, Sensor, SequenceNumber }
+import ./sensors { BeamNumber, Lamp, Level, Reading, Sensor, SequenceNumber }
 
 pub data Settings { beams: BeamNumber }
 
 // Why the line tripped.
-pub type Cause = startup | beam_broken(Sensor) | out_of_order(Sensor)
+pub type Cause =
+  | startup
+  | beam_broken(Sensor)  // It broke while the curtain wasn't muted, or outlasted the muting.
+  | out_of_order(Lamp)   // It broke out of turn, or for a second time in one cycle.
+  | cleared_early(Lamp)  // It cleared before B2 broke, so what broke it is shorter than a pallet.
 
-pub type Phase = guarding | tripped(Cause)
+pub type Phase =
+  | guarding
+  | entering(awaited: Lamp)  // The lamps before this one are broken. The curtain still guards.
+  | muted
+  | tripped(Cause)
 
 // What became of a sensor's report or of a reset.
 pub type Outcome =
@@ -32,7 +40,7 @@ pub fn Curtain.report(edit self, sensor: Sensor, reading: Reading) -> Outcome {
   previous = @readings.get(sensor)
   if previous is some(last) and reading.number <= last.number { return :ignored(last.number) }
 
-  @phase = @phase_after(sensor, reading)
+  @phase = @phase_after(sensor, reading, previous)
   @readings[sensor] = reading
   :accepted
 }
@@ -49,14 +57,42 @@ pub fn Curtain.reset(edit self, number: SequenceNumber) -> Outcome {
   :accepted
 }
 
-fn Curtain.phase_after(self, sensor: Sensor, reading: Reading) -> Phase {
-  if @phase is :tripped(_) or reading.level is :clear { return @phase }
+fn Curtain.phase_after(self, sensor: Sensor, reading: Reading, previous: Reading?) -> Phase {
+  if @phase is :tripped(_) { return @phase }
 
   match sensor {
-    :beam(_) => :tripped(:beam_broken(sensor))
-    :lamp(_) => :tripped(:out_of_order(sensor))
+    :beam(_) if reading.level is :broken and @phase is not :muted => :tripped(:beam_broken(sensor))
+    :beam(_) => @phase
+    :lamp(_) if previous?.level == reading.level => @phase
+    :lamp(lamp) if reading.level is :broken => @phase_after_break(lamp)
+    :lamp(lamp) => @phase_after_clearing(lamp)
   }
 }
+
+fn Curtain.phase_after_break(self, lamp: Lamp) -> Phase {
+  match (@phase, lamp) {
+    (:guarding, :a1) => :entering(:a2)
+    (:entering(:a2), :a2) => :entering(:b1)
+    (:entering(:b1), :b1) => :entering(:b2)
+    (:entering(:b2), :b2) => :muted
+    else => :tripped(:out_of_order(lamp))
+  }
+}
+
+// Muting ends when the pallet leaves the last lamp. Whatever is still in the curtain isn't it.
+fn Curtain.phase_after_clearing(self, lamp: Lamp) -> Phase {
+  if @phase is not :muted { return :tripped(:cleared_early(lamp)) }
+  if Lamp.all.any(other => other != lamp and @level(:lamp(other)) == :broken) { return @phase }
+
+  for sensor, reading in @readings {
+    if sensor is :beam(_) and reading.level is :broken { return :tripped(:beam_broken(sensor)) }
+  }
+
+  :guarding
+}
+
+// Returns none if the sensor has never reported.
+fn Curtain.level(self, sensor: Sensor) -> Level? { @readings.get(sensor)?.level }
 
 // Returns a sensor that's broken or has never reported, if there is one.
 fn Curtain.reset_blocker(self) -> Sensor? {

@@ -1,5 +1,3 @@
-import ./sensors { Level }
-
 const settings = Settings { beams: 2 }
 
 fn sensor_named(label: Str) -> Sensor { Sensor.from_label(label) else panic("no such sensor") }
@@ -65,4 +63,78 @@ test "a late copy of a refused reset doesn't clear the trip" {
   curtain.set("beam1", :clear)
   expect curtain.reset(each(1, 2)) == :ignored(2)
   expect curtain.phase is :tripped(_)
+}
+
+fn muted() -> Curtain {
+  var curtain = running()
+  curtain.set("A1 A2 B1 B2", :broken)
+  expect curtain.phase is :muted
+  curtain
+}
+
+test "of all 24 orders of the lamps, only A1, A2, B1, B2 mutes, and the rest trip" {
+  order = [each(Lamp.all), each(Lamp.all), each(Lamp.all), each(Lamp.all)]
+  if Set.of(order).size < 4 { return }
+
+  var curtain = running()
+  for lamp in order {
+    expect curtain.phase is not :muted
+    curtain.set(lamp.label, :broken)
+  }
+
+  if order == [:a1, :a2, :b1, :b2] {
+    expect curtain.phase is :muted
+  } else {
+    expect curtain.phase is :tripped(:out_of_order(_))
+  }
+}
+
+test "a pallet passes, and muting lasts until it leaves the last lamp" {
+  var curtain = muted()
+  curtain.set("beam1 beam2", :broken)
+  curtain.set("A1 A2 beam1 beam2 B1", :clear)
+  expect curtain.phase is :muted
+
+  curtain.set("B2", :clear)
+  expect curtain.phase == :guarding
+}
+
+test "a beam break trips the line at every stage before B2" {
+  var curtain = running()
+  curtain.set(each("A1", "A1 A2", "A1 A2 B1"), :broken)
+  curtain.set("beam1", :broken)
+  expect curtain.phase == :tripped(:beam_broken(:beam(1)))
+}
+
+test "a person who walks past the lamps in the right order trips the line" {
+  var curtain = running()
+  curtain.set(each("A1", "A1 A2", "A1 A2 B1"), :broken)
+  curtain.set("A1", :clear)
+  expect curtain.phase == :tripped(:cleared_early(:a1))
+}
+
+test "a person who follows a pallet past a lamp trips the line" {
+  var curtain = muted()
+  curtain.set("A1", :clear)
+  curtain.set("A1", :broken)
+  expect curtain.phase == :tripped(:out_of_order(:a1))
+}
+
+test "a person who is still in the curtain when the pallet has gone trips the line" {
+  var curtain = muted()
+  curtain.set("beam2", :broken)
+  curtain.set("A1 A2 B1 B2", :clear)
+  expect curtain.phase == :tripped(:beam_broken(:beam(2)))
+}
+
+test "a lamp that says again what it said before is no new break" {
+  var curtain = running()
+  curtain.set("B2", :clear)
+  curtain.set("A1 A1 A2 A1 B1 B2 A2", :broken)
+  expect curtain.phase is :muted
+}
+
+test "a reset does nothing to a line that isn't tripped" {
+  var curtain = muted()
+  expect curtain.reset(2) == :accepted and curtain.phase is :muted
 }

@@ -40,6 +40,28 @@ test "a datagram that isn't a request gets no reply" {
   })
 }
 
+// Each lamp uses the number 2.
+fn mute() {
+  for label in ["A1", "A2", "B1"] {
+    expect send("sensors", "{label} 2 broken") == "{label} 2 ok guarding"
+  }
+
+  expect send("sensors", "B2 2 broken") == "B2 2 ok muted"
+}
+
+test "a pallet passes without stopping the line" {
+  with_server(() => {
+    start_line()
+    mute()
+    expect send("sensors", "beam1 2 broken") == "beam1 2 ok muted"
+    for label in ["A1", "A2", "beam1", "B1"] {
+      expect send("sensors", "{label} 3 clear") == "{label} 3 ok muted"
+    }
+
+    expect send("sensors", "B2 3 clear") == "B2 3 ok guarding"
+  })
+}
+
 test "a person stops the line until the curtain is clear and the panel resets it" {
   with_server(() => {
     start_line()

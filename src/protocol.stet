@@ -41,7 +41,8 @@ pub fn format_reply(request: Request, answer: Answer) -> Text {
 
 fn line_state(phase: Phase) -> Text {
   match phase {
-    :guarding => "guarding"
+    :guarding | :entering(_) => "guarding"
+    :muted => "muted"
     :tripped(cause) => "tripped {cause.name}"
   }
 }

@@ -6,6 +6,7 @@ pub const max_beams = 4096
 pub type BeamNumber = Int where 1 <= it <= max_beams
 pub type SequenceNumber = Int where 0 <= it
 
+// In the order in which a pallet breaks them.
 pub table Lamp | label: Str {
   a1           | "A1"
   a2           | "A2"
