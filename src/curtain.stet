@@ -1,19 +1,30 @@
 // The safety rules, as plain state that uses no clock, socket or log.
 import ./sensors { BeamNumber, Lamp, Level, Reading, Sensor, SequenceNumber }
 
-pub data Settings { beams: BeamNumber }
+pub type TimeLimit = Duration where it > 0s, "must be more than 0s"
+
+// A lamp's window is the longest that its break may come after the break of the lamp before.
+pub data Settings {
+  beams: BeamNumber,
+  a2_window: TimeLimit,
+  b1_window: TimeLimit,
+  b2_window: TimeLimit,
+  max_muting: TimeLimit,
+}
 
 // Why the line tripped.
 pub type Cause =
   | startup
-  | beam_broken(Sensor)  // It broke while the curtain wasn't muted, or outlasted the muting.
-  | out_of_order(Lamp)   // It broke out of turn, or for a second time in one cycle.
-  | cleared_early(Lamp)  // It cleared before B2 broke, so what broke it is shorter than a pallet.
+  | beam_broken(Sensor)   // It broke while the curtain wasn't muted, or outlasted the muting.
+  | out_of_order(Lamp)    // It broke out of turn, or for a second time in one cycle.
+  | cleared_early(Lamp)   // It cleared before B2 broke, so what broke it is shorter than a pallet.
+  | window_expired(Lamp)  // It didn't break in time.
+  | muting_timeout
 
 pub type Phase =
   | guarding
-  | entering(awaited: Lamp)  // The lamps before this one are broken. The curtain still guards.
-  | muted
+  | entering(awaited: Lamp, deadline: MonotonicTime)  // The curtain still guards meanwhile.
+  | muted(since: MonotonicTime)
   | tripped(Cause)
 
 // What became of a sensor's report or of a reset.
@@ -24,6 +35,7 @@ pub type Outcome =
 
 pub type Curtain {
   pub readonly settings: Settings,
+  pub readonly now: MonotonicTime,  // Reports and resets count as arriving at this time.
 
   // It starts tripped, so that restarting the supervisor can't clear a trip.
   pub readonly phase: Phase = :tripped(:startup),
@@ -34,7 +46,26 @@ pub type Curtain {
   last_reset: SequenceNumber? = none,
 }
 
-pub fn Curtain.new(settings: Settings) -> Curtain { Curtain { settings } }
+pub fn Curtain.new(settings: Settings, now: MonotonicTime) -> Curtain { Curtain { settings, now } }
+
+// A break at the last instant of a window is in time, but muting is over at its maximum.
+pub fn Curtain.advance(edit self, now: MonotonicTime) {
+  @now = now
+  @phase = match @phase {
+    :entering(lamp, deadline) if now > deadline => :tripped(:window_expired(lamp))
+    :muted(since) if now - since >= @settings.max_muting => :tripped(:muting_timeout)
+    else => @phase
+  }
+}
+
+// How long it is until `advance` will trip the line, if no sensor reports.
+pub fn Curtain.time_left(self) -> Duration {
+  match @phase {
+    :entering(_, deadline) => deadline - @now + 1us
+    :muted(since) => @settings.max_muting - (@now - since)
+    :guarding | :tripped(_) => forever
+  }
+}
 
 pub fn Curtain.report(edit self, sensor: Sensor, reading: Reading) -> Outcome {
   previous = @readings.get(sensor)
@@ -61,7 +92,8 @@ fn Curtain.phase_after(self, sensor: Sensor, reading: Reading, previous: Reading
   if @phase is :tripped(_) { return @phase }
 
   match sensor {
-    :beam(_) if reading.level is :broken and @phase is not :muted => :tripped(:beam_broken(sensor))
+    :beam(_) if reading.level is :broken and @phase is not :muted(_) =>
+      :tripped(:beam_broken(sensor))
     :beam(_) => @phase
     :lamp(_) if previous?.level == reading.level => @phase
     :lamp(lamp) if reading.level is :broken => @phase_after_break(lamp)
@@ -71,17 +103,17 @@ fn Curtain.phase_after(self, sensor: Sensor, reading: Reading, previous: Reading
 
 fn Curtain.phase_after_break(self, lamp: Lamp) -> Phase {
   match (@phase, lamp) {
-    (:guarding, :a1) => :entering(:a2)
-    (:entering(:a2), :a2) => :entering(:b1)
-    (:entering(:b1), :b1) => :entering(:b2)
-    (:entering(:b2), :b2) => :muted
+    (:guarding, :a1) => :entering(:a2, @now + @settings.a2_window)
+    (:entering(:a2, _), :a2) => :entering(:b1, @now + @settings.b1_window)
+    (:entering(:b1, _), :b1) => :entering(:b2, @now + @settings.b2_window)
+    (:entering(:b2, _), :b2) => :muted(@now)
     else => :tripped(:out_of_order(lamp))
   }
 }
 
 // Muting ends when the pallet leaves the last lamp. Whatever is still in the curtain isn't it.
 fn Curtain.phase_after_clearing(self, lamp: Lamp) -> Phase {
-  if @phase is not :muted { return :tripped(:cleared_early(lamp)) }
+  if @phase is not :muted(_) { return :tripped(:cleared_early(lamp)) }
   if Lamp.all.any(other => other != lamp and @level(:lamp(other)) == :broken) { return @phase }
 
   for sensor, reading in @readings {

@@ -1,4 +1,4 @@
-const settings = Settings { beams: 2 }
+const settings = Settings { beams: 2, a2_window: 1s, b1_window: 2s, b2_window: 3s, max_muting: 10s }
 
 fn sensor_named(label: Str) -> Sensor { Sensor.from_label(label) else panic("no such sensor") }
 
@@ -13,7 +13,7 @@ fn Curtain.set(edit self, labels: Str, level: Level) {
 
 // Each sensor has used the number 1, and so has the panel.
 fn running() -> Curtain {
-  var curtain = Curtain.new(settings)
+  var curtain = Curtain.new(settings, Clock.monotonic())
   curtain.set("A1 A2 B1 B2 beam1 beam2", :clear)
   expect curtain.reset(1) == :accepted and curtain.phase == :guarding
   curtain
@@ -21,7 +21,7 @@ fn running() -> Curtain {
 
 test "a reset is refused until every sensor has reported" {
   silent = each("A1", "A2", "B1", "B2", "beam1", "beam2")
-  var curtain = Curtain.new(settings)
+  var curtain = Curtain.new(settings, Clock.monotonic())
   curtain.set("A1 A2 B1 B2 beam1 beam2".replace(silent, ""), :clear)
   expect curtain.reset(1) == :refused(sensor_named(silent))
   expect curtain.phase == :tripped(:startup)
@@ -68,7 +68,7 @@ test "a late copy of a refused reset doesn't clear the trip" {
 fn muted() -> Curtain {
   var curtain = running()
   curtain.set("A1 A2 B1 B2", :broken)
-  expect curtain.phase is :muted
+  expect curtain.phase is :muted(_)
   curtain
 }
 
@@ -78,12 +78,12 @@ test "of all 24 orders of the lamps, only A1, A2, B1, B2 mutes, and the rest tri
 
   var curtain = running()
   for lamp in order {
-    expect curtain.phase is not :muted
+    expect curtain.phase is not :muted(_)
     curtain.set(lamp.label, :broken)
   }
 
   if order == [:a1, :a2, :b1, :b2] {
-    expect curtain.phase is :muted
+    expect curtain.phase is :muted(_)
   } else {
     expect curtain.phase is :tripped(:out_of_order(_))
   }
@@ -93,7 +93,7 @@ test "a pallet passes, and muting lasts until it leaves the last lamp" {
   var curtain = muted()
   curtain.set("beam1 beam2", :broken)
   curtain.set("A1 A2 beam1 beam2 B1", :clear)
-  expect curtain.phase is :muted
+  expect curtain.phase is :muted(_)
 
   curtain.set("B2", :clear)
   expect curtain.phase == :guarding
@@ -131,10 +131,41 @@ test "a lamp that says again what it said before is no new break" {
   var curtain = running()
   curtain.set("B2", :clear)
   curtain.set("A1 A1 A2 A1 B1 B2 A2", :broken)
-  expect curtain.phase is :muted
+  expect curtain.phase is :muted(_)
 }
 
 test "a reset does nothing to a line that isn't tripped" {
   var curtain = muted()
-  expect curtain.reset(2) == :accepted and curtain.phase is :muted
+  expect curtain.reset(2) == :accepted and curtain.phase is :muted(_)
+}
+
+fn Curtain.wait(edit self, time: Duration) { @advance(@now + time) }
+
+test "each lamp has its own window, up to and including its last microsecond" {
+  var curtain = running()
+  curtain.set("A1", :broken)
+  for (lamp, window) in [(Lamp.a2, 1s), (Lamp.b1, 2s), (Lamp.b2, 3s)] {
+    curtain.wait(window)
+    expect curtain.time_left() == 1us
+
+    var late = copy curtain
+    late.wait(1us)
+    late.set(lamp.label, :broken)
+    expect late.phase == :tripped(:window_expired(lamp))
+
+    curtain.set(lamp.label, :broken)
+  }
+
+  expect curtain.phase is :muted(_)
+}
+
+test "muting ends at its maximum time, whatever the sensors say meanwhile" {
+  var curtain = muted()
+  curtain.wait(10s - 1us)
+  curtain.set("B2 beam1", :broken)
+  curtain.set("A1", :clear)
+  expect curtain.phase is :muted(_) and curtain.time_left() == 1us
+
+  curtain.wait(1us)
+  expect curtain.phase == :tripped(:muting_timeout)
 }

@@ -5,19 +5,31 @@ import net
 import serving
 import tasks
 import server/mailbox
-import ./curtain { Settings }
+import ./curtain { Settings, TimeLimit }
 import ./listeners
 import ./sensors { BeamNumber }
 import ./supervisor { Requests }
 
 // Lets pallets through a light curtain, and trips the line for anything else.
 data Options is cli.Cli {
-  sensors: net.Address,  // where the lamps and the beams send their events
-  panel: net.Address,    // where the reset panel sends its resets
-  beams: BeamNumber,     // how many beams the curtain has
+  sensors: net.Address,   // where the lamps and the beams send their events
+  panel: net.Address,     // where the reset panel sends its resets
+  beams: BeamNumber,      // how many beams the curtain has
+  a2_window: TimeLimit,   // the longest time from A1's break to A2's
+  b1_window: TimeLimit,   // the longest time from A2's break to B1's
+  b2_window: TimeLimit,   // the longest time from B1's break to B2's
+  max_muting: TimeLimit,  // the longest that the curtain may stay muted
 }
 
-fn Options.settings(self) -> Settings { Settings { beams: @beams } }
+fn Options.settings(self) -> Settings {
+  Settings {
+    beams: @beams,
+    a2_window: @a2_window,
+    b1_window: @b1_window,
+    b2_window: @b2_window,
+    max_muting: @max_muting,
+  }
+}
 
 // The exit code is 2 for a bad option, and 1 for any other failure.
 fn main() {

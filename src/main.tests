@@ -1,9 +1,14 @@
 // These tests run the real main on a simulated network and clock.
-import server/scenarios { checkpoint, kill, send_sigterm, start, udp_connect_to, write_bytes }
+import server/scenarios {
+  checkpoint, kill, move_clock, run_command, send_sigterm, start, udp_connect_to, wait, write_bytes,
+}
 
 with scenarios
 
-const flags = "--sensors 127.0.0.1:8090 --panel 127.0.0.1:8091 --beams 2"
+const flags = """
+  --sensors 127.0.0.1:8090 --panel 127.0.0.1:8091 --beams 2
+  --a2-window 1s --b1-window 2s --b2-window 3s --max-muting 10s
+  """
 
 fn with_server(scenario: fn()) {
   scenarios.run(main, settings: flags.words().list(), () => {
@@ -59,6 +64,43 @@ test "a pallet passes without stopping the line" {
     }
 
     expect send("sensors", "B2 3 clear") == "B2 3 ok guarding"
+  })
+}
+
+test "each window has its own setting" {
+  (labels, window) = each(("A1", 1s), ("A1 A2", 2s), ("A1 A2 B1", 3s))
+  with_server(() => {
+    start_line()
+    for label in labels.words() { _ = send("sensors", "{label} 2 broken") }
+
+    wait(window - 500ms)
+    expect send("sensors", "status 1") == "status 1 ok guarding"
+    wait(500ms)
+    expect send("sensors", "status 2") == "status 2 ok tripped window_expired"
+  })
+}
+
+test "a stuck pallet trips the line at the maximum time, even if the date is set back" {
+  with_server(() => {
+    start_line()
+    mute()
+    move_clock(-1h)
+    wait(9.5s)
+    expect send("sensors", "status 1") == "status 1 ok muted"
+    wait(500ms)
+    expect send("sensors", "status 2") == "status 2 ok tripped muting_timeout"
+  })
+}
+
+test "a setting that's missing or out of range stops the start" {
+  (good, bad) = each(
+    ("--a2-window 1s", "--a2-window 0s"),
+    ("--max-muting 10s", "--max-muting -10s"),
+    ("--max-muting 10s", ""),
+    ("--beams 2", "--beams 0"),
+  )
+  scenarios.run(main, autostart: false, () => {
+    expect run_command(flags.replace(good, bad).words().list().join(" ")).exit_code == 2
   })
 }
 

@@ -41,8 +41,8 @@ pub fn format_reply(request: Request, answer: Answer) -> Text {
 
 fn line_state(phase: Phase) -> Text {
   match phase {
-    :guarding | :entering(_) => "guarding"
-    :muted => "muted"
+    :guarding | :entering(_, _) => "guarding"
+    :muted(_) => "muted"
     :tripped(cause) => "tripped {cause.name}"
   }
 }

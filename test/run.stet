@@ -22,6 +22,7 @@ fn main() {
   port = settings.port("PORT") else panic("PORT isn't set")
   panel_port = net.Port.of(port.number() + 1) else panic("PORT is too high")
   flags = "--sensors 127.0.0.1:{port} --panel 127.0.0.1:{panel_port} --beams 1"
+    + " --a2-window 20s --b1-window 20s --b2-window 20s --max-muting 200ms"
   command = exec.any_program(program, flags.words().map(word => "{word}"))
   :started(server) = exec.start(command, exec.Start { output: :pipe, error: :inherit })
     else panic("the server didn't start")
@@ -33,7 +34,13 @@ fn main() {
   }
 
   expect_reply(connect(panel_port), "reset 1", "reset 1 ok guarding")
-  expect_reply(sensors, "beam1 2 broken", "beam1 2 ok tripped beam_broken")
+  for label in ["A1", "A2", "B1"] {
+    expect_reply(sensors, "{label} 2 broken", "{label} 2 ok guarding")
+  }
+
+  expect_reply(sensors, "B2 2 broken", "B2 2 ok muted")
+  _ = tasks.sleep(200ms)
+  expect_reply(sensors, "status 1", "status 1 ok tripped muting_timeout")
 
   if exec.stop(server, :term, 10s) is not :exited(0) { panic("the server didn't stop cleanly") }
 }
