@@ -20,6 +20,7 @@ pub type Cause =
   | cleared_early(Lamp)   // It cleared before B2 broke, so what broke it is shorter than a pallet.
   | window_expired(Lamp)  // It didn't break in time.
   | muting_timeout
+  | missed_event(Sensor)  // It skipped a sequence number.
 
 pub type Phase =
   | guarding
@@ -90,6 +91,11 @@ pub fn Curtain.reset(edit self, number: SequenceNumber) -> Outcome {
 
 fn Curtain.phase_after(self, sensor: Sensor, reading: Reading, previous: Reading?) -> Phase {
   if @phase is :tripped(_) { return @phase }
+
+  // What was lost or overtaken may have been a break, and it will be ignored if it comes now.
+  if previous is some(last) and reading.number - last.number > 1 {
+    return :tripped(:missed_event(sensor))
+  }
 
   match sensor {
     :beam(_) if reading.level is :broken and @phase is not :muted(_) =>

@@ -169,3 +169,19 @@ test "muting ends at its maximum time, whatever the sensors say meanwhile" {
   curtain.wait(1us)
   expect curtain.phase == :tripped(:muting_timeout)
 }
+
+test "a break that's overtaken by its own clearing still trips the line" {
+  sensor = sensor_named(each("A1", "beam1"))
+  var curtain = running()
+  expect curtain.report(sensor, Reading { number: 3, level: :clear }) == :accepted
+  expect curtain.report(sensor, Reading { number: 2, level: :broken }) == :ignored(3)
+  expect curtain.phase == :tripped(:missed_event(sensor))
+  expect curtain.reset(2) == :accepted and curtain.phase == :guarding
+}
+
+test "a sensor may start at any number, and the panel may skip some" {
+  var curtain = running()
+  first = Reading { number: each(0, Int.max_value()), level: :clear }
+  expect curtain.report(:beam(3), first) == :accepted
+  expect curtain.reset(9) == :accepted and curtain.phase == :guarding
+}
