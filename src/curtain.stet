@@ -15,6 +15,7 @@ pub data Settings {
 // Why the line tripped.
 pub type Cause =
   | startup
+  | shutdown
   | beam_broken(Sensor)   // It broke while the curtain wasn't muted, or outlasted the muting.
   | out_of_order(Lamp)    // It broke out of turn, or for a second time in one cycle.
   | cleared_early(Lamp)   // It cleared before B2 broke, so what broke it is shorter than a pallet.
@@ -87,6 +88,10 @@ pub fn Curtain.reset(edit self, number: SequenceNumber) -> Outcome {
 
   @phase = :guarding
   :accepted
+}
+
+pub fn Curtain.shut_down(edit self) {
+  if @phase is not :tripped(_) { @phase = :tripped(:shutdown) }
 }
 
 fn Curtain.phase_after(self, sensor: Sensor, reading: Reading, previous: Reading?) -> Phase {

@@ -1,6 +1,7 @@
 // Supervises the muting of a light curtain. README.md has the protocol.
 import cli
 import error
+import logging
 import net
 import serving
 import tasks
@@ -39,7 +40,7 @@ fn main() {
   panel_socket = net.listen_udp(options.panel.host, options.panel.port)
   Console.line("ready")
 
-  with Requests = mailbox.new() {
+  with Log = logging.JsonLogger.new(), Requests = mailbox.new() {
     stopped = tasks.cancel_when(
       () => Signal.wait_for_term(),
       () => serve(options.settings(), sensor_socket, panel_socket),

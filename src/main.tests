@@ -1,6 +1,8 @@
 // These tests run the real main on a simulated network and clock.
+import time
 import server/scenarios {
-  checkpoint, kill, move_clock, run_command, send_sigterm, start, udp_connect_to, wait, write_bytes,
+  Checkpoint, checkpoint, kill, move_clock, run_command, send_sigterm, start, udp_connect_to, wait,
+  write_bytes,
 }
 
 with scenarios
@@ -142,5 +144,95 @@ test "a shutdown is prompt and clean" {
     since = checkpoint()
     send_sigterm()
     expect since.exit_codes() == [0] and checkpoint().at - since.at < 1000
+  })
+}
+
+// Returns the log's lines without their times and levels, as in `tripped cause:startup`.
+fn logged(since: Checkpoint) -> List<Text> {
+  since.log_lines().map(line => {
+    (_, rest) = line.cut_text(`"msg":`)
+    (rest else panic("not a log record: {line}")).replace(`"`, "").replace(",", " ").trim_chars("}")
+  })
+}
+
+test "the log has each trip, with its cause and its sensor" {
+  (reports, expected) = each(
+    ("beam2 2 broken,beam1 2 broken", "cause:beam_broken sensor:beam2"),
+    ("A1 2 broken,B1 2 broken", "cause:out_of_order sensor:B1"),
+    ("A1 2 broken,A1 3 clear", "cause:cleared_early sensor:A1"),
+    ("A1 2 broken,A2 2 broken", "cause:window_expired sensor:B1"),
+    ("beam1 3 clear", "cause:missed_event sensor:beam1"),
+  )
+  with_server(() => {
+    start_line()
+    since = checkpoint()
+    for report in reports.split(',') { _ = send("sensors", report) }
+
+    wait(5s)
+    expect logged(since) == ["tripped {expected}"]
+  })
+}
+
+// The time from the log's first line to its second, by their timestamps.
+fn first_gap(since: Checkpoint) -> Duration {
+  times = since.log_lines().filter_map(line => time.parse(try line.split('"').get(3)))
+  times[1] - times[0]
+}
+
+test "the log has each muting cycle, with how long it lasted" {
+  with_server(() => {
+    start_line()
+    since = checkpoint()
+    mute()
+    wait(4s)
+    for label in ["A1", "A2", "B1", "B2"] { _ = send("sensors", "{label} 3 clear") }
+
+    expect logged(since)
+      == ["muting started", "muting ended result:passed duration_ms:{first_gap(since).ms()}"]
+  })
+}
+
+test "muting ends at its maximum time even if no datagram arrives" {
+  with_server(() => {
+    start_line()
+    since = checkpoint()
+    mute()
+    wait(1m)
+    expect first_gap(since) == 10s
+    expect logged(since) == [
+      "muting started",
+      "muting ended result:tripped duration_ms:10000",
+      "tripped cause:muting_timeout",
+    ]
+  })
+}
+
+test "the log has the settings, the first trip and each reset" {
+  with_server(() => {
+    kill()
+    since = checkpoint()
+    start([])
+    _ = send("panel", "reset 0")
+    start_line()
+    expect logged(since) == [
+      "started a2_window:1s b1_window:2s b2_window:3s max_muting:10s beams:2",
+      "tripped cause:startup",
+      "reset refused sensor:A1",
+      "reset",
+    ]
+  })
+}
+
+test "a shutdown ends the muting cycle in the log" {
+  with_server(() => {
+    start_line()
+    since = checkpoint()
+    mute()
+    send_sigterm()
+    expect logged(since) == [
+      "muting started",
+      "muting ended result:tripped duration_ms:{first_gap(since).ms()}",
+      "tripped cause:shutdown",
+    ]
   })
 }

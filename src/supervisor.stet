@@ -2,6 +2,7 @@
 import tasks
 import server/mailbox
 import ./curtain { Curtain, Outcome, Settings }
+import ./journal
 import ./protocol { Answer, Request }
 
 pub shared port Requests = mailbox.Mailbox<Request, Answer>
@@ -10,15 +11,29 @@ pub shared port Requests = mailbox.Mailbox<Request, Answer>
 // that the line trips on time even if nothing arrives.
 pub fn run(settings: Settings) {
   var state = Curtain.new(settings, Clock.monotonic())
+  journal.record_start(state)
+
   while not tasks.is_canceled() {
     call = tasks.limit_waits(state.time_left(), () => mailbox.receive(Requests))
-    state.advance(Clock.monotonic())
+    now = Clock.monotonic()
+    change(edit state, (edit curtain) => curtain.advance(now))
+
     (ticket, request) = call else continue
-    outcome = apply(edit state, request)
+    outcome = change(edit state, (edit curtain) => apply(edit curtain, request))
+    if outcome is :refused(blocker) { journal.record_refused_reset(blocker) }
     Requests.reply(ticket, Answer { outcome, phase: state.phase })
   }
 
   Requests.close()
+  change(edit state, (edit curtain) => curtain.shut_down())
+}
+
+// Every change goes through here, so that the log misses none.
+fn change<R: Owned>(edit state: Curtain, step: fn(edit Curtain) -> R) -> R {
+  before = state.phase
+  result = step(edit state)
+  journal.record_change(before, state)
+  result
 }
 
 fn apply(edit state: Curtain, request: Request) -> Outcome {
