@@ -1,4 +1,5 @@
 // Carries datagrams between a socket and the supervisor.
+import logging
 import net
 import tasks
 import server/mailbox
@@ -18,9 +19,24 @@ table is_allowed(listener: Listener, request: Request) -> Bool {
   _        | _             => false
 }
 
+// A sensor that's set up wrongly goes unheard, so staff need a warning. But a flood of them could
+// crowd the trips out of the log.
+const warning_interval = 1s
+
+type Warnings { quiet_until: MonotonicTime = MonotonicTime.distant_past() }
+
+fn Warnings.ignored(edit self, datagram: [u8], reason: LogLine) {
+  now = Clock.monotonic()
+  if now < @quiet_until { return }
+
+  @quiet_until = now + warning_interval
+  logging.warn("datagram ignored", [("reason", reason), ("text", "{datagram.utf8_lossy().trim()}")])
+}
+
 // Handles one datagram at a time, to keep their order. Returns when it's canceled, or when the
 // socket or the supervisor has gone.
 pub fn serve(listener: Listener, socket: net.Socket) {
+  var warnings = Warnings {}
   loop {
     var datagram = List<u8>()
     sender = match Udp.receive(socket, edit datagram, protocol.max_datagram_size) {
@@ -29,10 +45,23 @@ pub fn serve(listener: Listener, socket: net.Socket) {
       :closed | :canceled | :malformed => return
     }
 
-    request = protocol.parse_request(datagram) else continue
-    if not is_allowed(listener, request) { continue }
+    request = protocol.parse_request(datagram) else {
+      warnings.ignored(datagram, "unreadable")
+      continue
+    }
+
+    if not is_allowed(listener, request) {
+      warnings.ignored(datagram, "wrong_port")
+      continue
+    }
 
     answer = mailbox.call(Requests, request) catch _ { return }
+
+    // Repeats are routine, but an older number may mean that the sender has restarted.
+    if answer.outcome is :ignored(highest) and request.number() < highest {
+      warnings.ignored(datagram, "older_number")
+    }
+
     reply = protocol.format_reply(request, answer)
     _ = tasks.limit_waits(reply_timeout, () => Udp.reply(socket, sender, reply))
   }

@@ -236,3 +236,19 @@ test "a shutdown ends the muting cycle in the log" {
     ]
   })
 }
+
+test "a datagram that goes unheard is logged, but at most once a second" {
+  (datagram, reason) =
+    each(("beam1 broken", "unreadable"), ("reset 2", "wrong_port"), ("A1 0 broken", "older_number"))
+  with_server(() => {
+    start_line()
+    since = checkpoint()
+    _ = send("sensors", "A1 1 clear")
+    for _ in 0..3 { _ = send("sensors", datagram) }
+
+    expect logged(since) == ["datagram ignored reason:{reason} text:{datagram}"]
+    wait(1s)
+    _ = send("sensors", datagram)
+    expect logged(since).size == 2
+  })
+}

@@ -9,6 +9,13 @@ pub type Request =
   | reset(SequenceNumber)
   | status(SequenceNumber)  // The reply repeats the number, so that a late one can be told apart.
 
+pub fn Request.number(self) -> SequenceNumber {
+  match self {
+    :report(_, reading) => reading.number
+    :reset(number) | :status(number) => number
+  }
+}
+
 pub data Answer { outcome: Outcome, phase: Phase }
 
 pub fn parse_request(datagram: [u8]) -> Request? {
@@ -25,12 +32,13 @@ pub fn parse_request(datagram: [u8]) -> Request? {
 
 // A reply never parses as a request, so two supervisors can't be set answering each other.
 pub fn format_reply(request: Request, answer: Answer) -> Text {
-  (name, number): (Text, Int) = match request {
-    :report(sensor, reading) => (sensor.label(), reading.number)
-    :reset(number) => ("reset", number)
-    :status(number) => ("status", number)
+  name: Text = match request {
+    :report(sensor, _) => sensor.label()
+    :reset(_) => "reset"
+    :status(_) => "status"
   }
 
+  number = request.number()
   state = line_state(answer.phase)
   match answer.outcome {
     :accepted => "{name} {number} ok {state}\n"
