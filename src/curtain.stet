@@ -47,11 +47,51 @@ pub type Curtain {
   readings: Map<Sensor, Reading> = Map(),
   last_reset: SequenceNumber? = none,
 }
+  // The line never runs unmuted with anything in the curtain.
+  claim if @phase is :guarding | :entering(_, _) {
+    every sensor, reading in @readings { sensor is :lamp(_) or reading.level is :clear }
+  }
 
-pub fn Curtain.new(settings: Settings, now: MonotonicTime) -> Curtain { Curtain { settings, now } }
+  // Muting never reaches its maximum time.
+  claim if @phase is :muted(since) { @now - since < @settings.max_muting }
+
+  // Nothing restarts the time of a muting cycle, or changes the settings.
+  claim every method {
+    if (old @phase, @phase) is (:muted(began), :muted(since)) { since == began }
+  }
+  claim every method { @settings == old @settings }
+
+  // Only a report changes a reading, and only the clock moves the time.
+  claim every method except [report] { identical(@readings, old @readings) }
+  claim every method except [advance] { @now == old @now }
+
+  // Only a reset clears a trip, or uses up the panel's numbers.
+  claim every method except [reset] { @last_reset == old @last_reset }
+  claim every method except [reset] {
+    if old @phase is :tripped(_) { @phase == old @phase }
+  }
+
+// Every lamp and every configured beam has reported, and no sensor at all is broken.
+spec fn Curtain.is_all_clear(self) -> Bool {
+  (every lamp: Lamp { @readings.has(:lamp(lamp)) })
+    and (every number: BeamNumber { number > @settings.beams or @readings.has(:beam(number)) })
+    and (every _, reading in @readings { reading.level is :clear })
+}
+
+spec fn Curtain.has_seen(self, sensor: Sensor, number: Int) -> Bool {
+  @readings.get(sensor) is some(last) and number <= last.number
+}
+
+pub fn Curtain.new(settings: Settings, now: MonotonicTime) -> Curtain {
+  claim result.phase is :tripped(_) and result.readings.is_empty()
+
+  Curtain { settings, now }
+}
 
 // A break at the last instant of a window is in time, but muting is over at its maximum.
 pub fn Curtain.advance(edit self, now: MonotonicTime) {
+  claim @now == now
+
   @now = now
   @phase = match @phase {
     :entering(lamp, deadline) if now > deadline => :tripped(:window_expired(lamp))
@@ -70,6 +110,27 @@ pub fn Curtain.time_left(self) -> Duration {
 }
 
 pub fn Curtain.report(edit self, sensor: Sensor, reading: Reading) -> Outcome {
+  // A repeated or older number changes nothing. Any other report becomes the sensor's reading.
+  claim if (old self).has_seen(sensor, reading.number) {
+    result is :ignored(_) and identical(self, old self)
+  } else {
+    result is :accepted and @readings.get(sensor) == reading
+  }
+
+  claim every other: Sensor {
+    other == sensor or @readings.get(other) == (old @readings).get(other)
+  }
+
+  // A beam break while the curtain isn't muted always trips.
+  claim if result is :accepted and sensor is :beam(_) and reading.level is :broken {
+    old @phase is :muted(_) or @phase is :tripped(_)
+  }
+
+  // A lost or overtaken report can't hide a person.
+  claim if (old @readings).get(sensor) is some(last) and reading.number > last.number + 1 {
+    @phase is :tripped(_)
+  }
+
   previous = @readings.get(sensor)
   if previous is some(last) and reading.number <= last.number { return :ignored(last.number) }
 
@@ -80,6 +141,15 @@ pub fn Curtain.report(edit self, sensor: Sensor, reading: Reading) -> Outcome {
 
 // A refused reset uses up its number, so that a late copy can't restart the line by surprise.
 pub fn Curtain.reset(edit self, number: SequenceNumber) -> Outcome {
+  // A repeated or older number changes nothing. Any other clears a trip exactly if all is clear.
+  claim if old @last_reset is some(last) and number <= last {
+    identical(self, old self)
+  } else {
+    @last_reset == number
+      and @phase
+        == if old @phase is :tripped(_) and @is_all_clear() { :guarding } else { old @phase }
+  }
+
   if @last_reset is some(last) and number <= last { return :ignored(last) }
 
   @last_reset = number
