@@ -35,6 +35,8 @@ pub type Outcome =
   | ignored(highest: SequenceNumber)  // Its number was a repeat, or older.
   | refused(blocker: Sensor)          // A reset came while this sensor wasn't known to be clear.
 
+data LampChange { lamp: Lamp, level: Level, at: MonotonicTime }
+
 pub type Curtain {
   pub readonly settings: Settings,
   pub readonly now: MonotonicTime,  // Reports and resets count as arriving at this time.
@@ -46,11 +48,35 @@ pub type Curtain {
   // that too low a setting can't hide a break.
   readings: Map<Sensor, Reading> = Map(),
   last_reset: SequenceNumber? = none,
+
+  // Every time that a lamp has changed its level. It's only for the claims, and isn't stored.
+  lamp_changes: ProofOnly<List<LampChange>> = proof_only([]),
 }
+  // Muting starts only after A1, A2, B1 and B2 break in order, each within its window, with no
+  // lamp clearing in between.
+  claim every method {
+    if old @phase is not :muted(_) and @phase is :muted(since) {
+      ends_with_b2(@lamp_changes, @settings) and since == @now
+    }
+  }
+
+  // Partway through that, the changes so far are right, and the awaited one would be in time.
+  claim if @phase is :entering(awaited, deadline) {
+    @now <= deadline and @lamp_changes.last() is some(last) and match awaited {
+      :a1 => false
+      :a2 => ends_with_break(@lamp_changes, :a1) and deadline - last.at <= @settings.a2_window
+      :b1 => ends_with_a2(@lamp_changes, @settings) and deadline - last.at <= @settings.b1_window
+      :b2 => ends_with_b1(@lamp_changes, @settings) and deadline - last.at <= @settings.b2_window
+    }
+  }
+
   // The line never runs unmuted with anything in the curtain.
   claim if @phase is :guarding | :entering(_, _) {
     every sensor, reading in @readings { sensor is :lamp(_) or reading.level is :clear }
   }
+
+  // The curtain is never left muted with nothing at the lamps.
+  claim if @phase is :muted(_) { Lamp.all.any(lamp => @level(:lamp(lamp)) == :broken) }
 
   // Muting never reaches its maximum time.
   claim if @phase is :muted(since) { @now - since < @settings.max_muting }
@@ -62,7 +88,9 @@ pub type Curtain {
   claim every method { @settings == old @settings }
 
   // Only a report changes a reading, and only the clock moves the time.
-  claim every method except [report] { identical(@readings, old @readings) }
+  claim every method except [report] {
+    identical(@readings, old @readings) and @lamp_changes == old @lamp_changes
+  }
   claim every method except [advance] { @now == old @now }
 
   // Only a reset clears a trip, or uses up the panel's numbers.
@@ -70,6 +98,32 @@ pub type Curtain {
   claim every method except [reset] {
     if old @phase is :tripped(_) { @phase == old @phase }
   }
+
+spec fn ends_with_break(changes: [LampChange], lamp: Lamp) -> Bool {
+  changes.last() is some(last) and last.lamp == lamp and last.level is :broken
+}
+
+spec fn ends_with_break_within(changes: [LampChange], lamp: Lamp, window: Duration) -> Bool {
+  size = changes.size
+  size >= 2
+    and ends_with_break(changes, lamp)
+    and changes[size - 1].at - changes[size - 2].at <= window
+}
+
+spec fn ends_with_a2(changes: [LampChange], settings: Settings) -> Bool {
+  ends_with_break_within(changes, :a2, settings.a2_window)
+    and ends_with_break(changes[..changes.size - 1], :a1)
+}
+
+spec fn ends_with_b1(changes: [LampChange], settings: Settings) -> Bool {
+  ends_with_break_within(changes, :b1, settings.b1_window)
+    and ends_with_a2(changes[..changes.size - 1], settings)
+}
+
+spec fn ends_with_b2(changes: [LampChange], settings: Settings) -> Bool {
+  ends_with_break_within(changes, :b2, settings.b2_window)
+    and ends_with_b1(changes[..changes.size - 1], settings)
+}
 
 // Every lamp and every configured beam has reported, and no sensor at all is broken.
 spec fn Curtain.is_all_clear(self) -> Bool {
@@ -121,6 +175,15 @@ pub fn Curtain.report(edit self, sensor: Sensor, reading: Reading) -> Outcome {
     other == sensor or @readings.get(other) == (old @readings).get(other)
   }
 
+  // The history gets each change of a lamp's level, and nothing else.
+  claim if result is :accepted
+      and sensor is :lamp(lamp)
+      and (old self).level(sensor) != reading.level {
+    @lamp_changes == old @lamp_changes + [LampChange { lamp, level: reading.level, at: @now }]
+  } else {
+    @lamp_changes == old @lamp_changes
+  }
+
   // A beam break while the curtain isn't muted always trips.
   claim if result is :accepted and sensor is :beam(_) and reading.level is :broken {
     old @phase is :muted(_) or @phase is :tripped(_)
@@ -135,6 +198,11 @@ pub fn Curtain.report(edit self, sensor: Sensor, reading: Reading) -> Outcome {
   if previous is some(last) and reading.number <= last.number { return :ignored(last.number) }
 
   @phase = @phase_after(sensor, reading, previous)
+  if sensor is :lamp(lamp) and previous?.level != reading.level {
+    @lamp_changes =
+      proof_only(@lamp_changes + [LampChange { lamp, level: reading.level, at: @now }])
+  }
+
   @readings[sensor] = reading
   :accepted
 }
