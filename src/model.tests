@@ -1,0 +1,137 @@
+// Compares the rules with a plain model, which is written from SPEC.md and NOTES.md and calls
+// nothing of the code's. It also shows what the claims don't: that nothing trips without a reason.
+import ./curtain { Curtain, Settings }
+import ./sensors { Level, Reading, Sensor }
+
+// A1, A2, B1 and B2 are 0 to 3, and the two beams are 4 and 5.
+type Index = Int where 0 <= it <= 5
+const all_sensors: [Sensor] = [:lamp(:a1), :lamp(:a2), :lamp(:b1), :lamp(:b2), :beam(1), :beam(2)]
+
+const windows: [Int] = [2, 3, 4]
+const max_muting = 6
+
+type Model {
+  now: Int = 0,
+  is_tripped: Bool = true,
+  is_broken: [Bool; 6] = [false; 6],
+  numbers: [Int; 6] = [1; 6],
+  resets: Int = 1,
+  break_times: List<Int> = [],  // of the lamps that this pallet has broken
+}
+
+fn Model.is_muted(self) -> Bool { not @is_tripped and @break_times.size == 4 }
+
+fn Model.wait(edit self, seconds: Int) {
+  @now += seconds
+  waited = @now - (@break_times.last() else return)
+  count = @break_times.size
+  if (if count == 4 { waited >= max_muting } else { waited > windows[count - 1] }) {
+    @is_tripped = true
+  }
+}
+
+fn Model.report(edit self, index: Index, number: Int, is_broken: Bool) {
+  if number <= @numbers[index] { return }
+  if number != @numbers[index] + 1 { @is_tripped = true }
+
+  if index < 4 and is_broken != @is_broken[index] {
+    if is_broken and index == @break_times.size {
+      @break_times.push(@now)
+    } else if is_broken or not @is_muted() {
+      @is_tripped = true
+    }
+  }
+
+  @numbers[index] = number
+  @is_broken[index] = is_broken
+  if not @is_broken[..4].has(true) { @break_times.clear() }
+  if @is_broken[4..].has(true) and not @is_muted() { @is_tripped = true }
+}
+
+fn Model.reset(edit self, number: Int) {
+  if number <= @resets { return }
+  @resets = number
+  if not @is_broken.has(true) { @is_tripped = false }
+}
+
+// From the last number used: an older one, a repeat, the next one or a skip.
+type Offset = Int where -1 <= it <= 2
+type Seconds = Int where 0 <= it <= 7
+type LampCount = Int where 1 <= it <= 4
+
+// The last three do several things right, so that random steps get as far as muting.
+type Step =
+  | report(Index, Offset, Level)
+  | reset(Offset)
+  | wait(Seconds)
+  | move_pallet_in(LampCount)
+  | clear_lamps(LampCount)
+  | restart_line
+
+type Both { curtain: Curtain, model: Model = Model {} }
+
+fn Both.new() -> Both {
+  settings = Settings { beams: 2, a2_window: 2s, b1_window: 3s, b2_window: 4s, max_muting: 6s }
+  var curtain = Curtain.new(settings, Clock.monotonic())
+  for sensor in all_sensors {
+    _ = curtain.report(sensor, Reading { number: 1, level: :clear })
+  }
+
+  _ = curtain.reset(1)
+  Both { curtain, model: Model { is_tripped: false } }
+}
+
+fn Both.run(edit self, step: Step) {
+  match step {
+    :report(index, offset, level) => {
+      number = @model.numbers[index] + offset
+      _ = @curtain.report(all_sensors[index], Reading { number, level })
+      @model.report(index, number, level is :broken)
+    }
+    :reset(offset) => {
+      number = @model.resets + offset
+      _ = @curtain.reset(number)
+      @model.reset(number)
+    }
+    :wait(seconds) => {
+      @curtain.advance(@curtain.now + 1s * seconds)
+      @model.wait(seconds)
+    }
+    :move_pallet_in(count) => for index in 0..count { @run(:report(index, 1, :broken)) }
+    :clear_lamps(count) => for index in 0..count { @run(:report(index, 1, :clear)) }
+    :restart_line => {
+      for index in 0..6 { @run(:report(index, 1, :clear)) }
+
+      @run(:reset(1))
+    }
+  }
+
+  expect (@curtain.phase is :tripped(_)) == @model.is_tripped
+  expect (@curtain.phase is :muted(_)) == @model.is_muted()
+}
+
+test "the rules agree with the model" (steps: List<Step>) {
+  var both = Both.new()
+  for step in steps { both.run(step) }
+}
+
+test "they agree on every pace of a pallet" {
+  var both = Both.new()
+  for count in 1..=4 {
+    both.run(:move_pallet_in(count))
+    both.run(:wait(each(0..8)))
+  }
+
+  both.run(:clear_lamps(4))
+}
+
+test "they agree on every five changes of level, from idle and from muted" {
+  var both = Both.new()
+  if each(false, true) { both.run(:move_pallet_in(4)) }
+  for _ in 0..5 {
+    index = each(0..5)
+    both.run(:report(index, 1, if both.model.is_broken[index] { :clear } else { :broken }))
+  }
+
+  both.run(:reset(1))
+}
