@@ -1,9 +1,14 @@
 // Checks the built server on real sockets and a real clock. It runs in an empty folder, with the
 // program's path in PROGRAM and a free port in PORT.
 import exec
+import io
 import net
 import settings
 import tasks
+
+const beams = 4096  // the most that it takes
+const pallets = 1000
+const lamps = ["A1", "A2", "B1", "B2"]
 
 fn connect(port: net.Port) -> net.Socket {
   :ok(socket) = Udp.connect("127.0.0.1", port) else panic("couldn't open a socket")
@@ -17,30 +22,59 @@ fn expect_reply(socket: net.Socket, request: Str, expected: Str) {
   if reply != "{expected}\n" { panic("{request} got {reply.utf8_lossy()}, not {expected}") }
 }
 
+// Eight senders share the beams, and report at the same time.
+fn report_all_beams(port: net.Port, number: Int, level: Str, state: Str) {
+  tasks.each_index(8, sender => {
+    socket = connect(port)
+    for beam in sender + 1..=beams by 8 {
+      expect_reply(socket, "beam{beam} {number} {level}", "beam{beam} {number} ok {state}")
+    }
+  })
+}
+
+fn report_lamps(socket: net.Socket, number: Int, level: Str, state: Str, final_state: Str) {
+  for lamp in lamps {
+    expected = if lamp == "B2" { final_state } else { state }
+    expect_reply(socket, "{lamp} {number} {level}", "{lamp} {number} ok {expected}")
+  }
+}
+
+fn run_line(port: net.Port, panel_port: net.Port) {
+  sensors = connect(port)
+  report_lamps(sensors, 1, "clear", "tripped startup", "tripped startup")
+  report_all_beams(port, 1, "clear", "tripped startup")
+  expect_reply(connect(panel_port), "reset 1", "reset 1 ok guarding")
+
+  for pallet in 1..=pallets {
+    report_lamps(sensors, 2 * pallet, "broken", "guarding", "muted")
+    report_lamps(sensors, 2 * pallet + 1, "clear", "muted", "guarding")
+  }
+
+  // The last pallet breaks every beam, and sticks.
+  report_lamps(sensors, 2 * pallets + 2, "broken", "guarding", "muted")
+  report_all_beams(port, 2, "broken", "muted")
+  _ = tasks.sleep(5s)
+  expect_reply(sensors, "status 1", "status 1 ok tripped muting_timeout")
+}
+
 fn main() {
   program = Env.get("PROGRAM") else panic("PROGRAM isn't set")
   port = settings.port("PORT") else panic("PORT isn't set")
   panel_port = net.Port.of(port.number() + 1) else panic("PORT is too high")
-  flags = "--sensors 127.0.0.1:{port} --panel 127.0.0.1:{panel_port} --beams 1"
-    + " --a2-window 20s --b1-window 20s --b2-window 20s --max-muting 200ms"
+  flags = "--sensors 127.0.0.1:{port} --panel 127.0.0.1:{panel_port} --beams {beams}"
+    + " --a2-window 20s --b1-window 20s --b2-window 20s --max-muting 5s"
   command = exec.any_program(program, flags.words().map(word => "{word}"))
-  :started(server) = exec.start(command, exec.Start { output: :pipe, error: :inherit })
-    else panic("the server didn't start")
+  :started(server) = exec.start(command, exec.Start {
+    output: :pipe,
+    error: :file("log", :truncate),
+  }) else panic("the server didn't start")
+
   if Exec.stream(server, :output)?.next() is none { panic("the server didn't start") }
 
-  sensors = connect(port)
-  for label in ["A1", "A2", "B1", "B2", "beam1"] {
-    expect_reply(sensors, "{label} 1 clear", "{label} 1 ok tripped startup")
-  }
-
-  expect_reply(connect(panel_port), "reset 1", "reset 1 ok guarding")
-  for label in ["A1", "A2", "B1"] {
-    expect_reply(sensors, "{label} 2 broken", "{label} 2 ok guarding")
-  }
-
-  expect_reply(sensors, "B2 2 broken", "B2 2 ok muted")
-  _ = tasks.sleep(200ms)
-  expect_reply(sensors, "status 1", "status 1 ok tripped muting_timeout")
-
+  run_line(port, panel_port)
   if exec.stop(server, :term, 10s) is not :exited(0) { panic("the server didn't stop cleanly") }
+
+  log = io.read("log").utf8_lossy()
+  if log.count(`"result":"passed"`) != pallets { panic("the log lacks some muting cycles") }
+  if log.count(`"cause":"muting_timeout"`) != 1 { panic("the log lacks the trip") }
 }
