@@ -17,3 +17,18 @@
 5. Muting always ends by its maximum time.
 6. The line is never muted while it is tripped.
 7. Every muting cycle and every trip is logged, each trip with its cause.
+
+## Other rules
+
+- An event is timed when the supervisor handles it, and events count in their order of arrival.
+- A break at the last instant of its window is in time. Muting is already over at exactly its maximum time, which runs from B2's break.
+- Muting ends when the last lamp clears. The lamps may clear in any order.
+- Only one pallet passes at a time: the next one trips the line if it breaks A1 before the last has cleared every lamp.
+- A lamp that reports its present level under a new number hasn't broken again.
+- A beam above `--beams` needn't report before a reset, but once it does, it counts like any other.
+- A refused reset uses up its number, so the panel has to be pressed again. A reset while the line isn't tripped does nothing else.
+- A trip keeps its first cause, and later faults aren't logged as trips until it's reset.
+- Sequence numbers and readings are forgotten when the supervisor restarts.
+- A datagram that's unreadable, too long or on the wrong port gets no reply and changes nothing.
+- Unreadable datagrams, those on the wrong port and older numbers are logged as `datagram ignored`, at most once a second for each port.
+- A muting cycle that's cut off by a crash has a start in the log but no end.
