@@ -76,7 +76,9 @@ pub type Curtain {
   }
 
   // The curtain is never left muted with nothing at the lamps.
-  claim if @phase is :muted(_) { Lamp.all.any(lamp => @level(:lamp(lamp)) == :broken) }
+  claim if @phase is :muted(_) {
+    Lamp.all.any(lamp => @readings.get(:lamp(lamp))?.level == :broken)
+  }
 
   // Muting never reaches its maximum time.
   claim if @phase is :muted(since) { @now - since < @settings.max_muting }
@@ -178,7 +180,7 @@ pub fn Curtain.report(edit self, sensor: Sensor, reading: Reading) -> Outcome {
   // The history gets each change of a lamp's level, and nothing else.
   claim if result is :accepted
       and sensor is :lamp(lamp)
-      and (old self).level(sensor) != reading.level {
+      and (old @readings).get(sensor)?.level != reading.level {
     @lamp_changes == old @lamp_changes + [LampChange { lamp, level: reading.level, at: @now }]
   } else {
     @lamp_changes == old @lamp_changes
