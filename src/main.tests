@@ -47,6 +47,15 @@ test "a datagram that isn't a request gets no reply" {
   })
 }
 
+test "a datagram of 512 bytes is heard, and one of 513 changes nothing" {
+  with_server(() => {
+    start_line()
+    expect send("sensors", "beam1 2 broken".pad_end(513)) == ""
+    expect send("sensors", "status 1") == "status 1 ok guarding"
+    expect send("sensors", "beam1 2 broken".pad_end(512)) == "beam1 2 ok tripped beam_broken"
+  })
+}
+
 // Each lamp uses the number 2.
 fn mute() {
   for label in ["A1", "A2", "B1"] {

@@ -15,8 +15,12 @@ fn connect(port: net.Port) -> net.Socket {
   socket
 }
 
-fn expect_reply(socket: net.Socket, request: Str, expected: Str) {
+fn send(socket: net.Socket, request: Str) {
   if Udp.write(socket, request) is not :sent { panic("couldn't send {request}") }
+}
+
+fn expect_reply(socket: net.Socket, request: Str, expected: Str) {
+  send(socket, request)
   var reply = List<u8>()
   _ = tasks.limit_waits(10s, () => Udp.receive(socket, edit reply, 512))
   if reply != "{expected}\n" { panic("{request} got {reply.utf8_lossy()}, not {expected}") }
@@ -39,11 +43,19 @@ fn report_lamps(socket: net.Socket, number: Int, level: Str, state: Str, final_s
   }
 }
 
+// A real socket could cut a long datagram short, and what's left would read as a request.
+fn check_size_limit(sensors: net.Socket) {
+  for size in [513, 65_507] { send(sensors, "beam1 2 broken".pad_end(size)) }
+
+  expect_reply(sensors, "status 0".pad_end(512), "status 0 ok guarding")
+}
+
 fn run_line(port: net.Port, panel_port: net.Port) {
   sensors = connect(port)
   report_lamps(sensors, 1, "clear", "tripped startup", "tripped startup")
   report_all_beams(port, 1, "clear", "tripped startup")
   expect_reply(connect(panel_port), "reset 1", "reset 1 ok guarding")
+  check_size_limit(sensors)
 
   for pallet in 1..=pallets {
     report_lamps(sensors, 2 * pallet, "broken", "guarding", "muted")
