@@ -261,3 +261,49 @@ test "a datagram that goes unheard is logged, but at most once a second" {
     expect logged(since).size == 2
   })
 }
+
+// The simulated network's sockets never fail, so this makes them. A datagram that names one of
+// `receive`'s other results arrives as that result.
+data FaultyUdp {}
+
+FaultyUdp is Udp {
+  forward listen, connect, connect_public, close
+  forward write, write_all, send, send_public, receive_now, reply, reply_all
+
+  fn receive(self, socket: net.Socket, edit into: List<u8>, max_bytes: Int) -> Udp.receive {
+    received = Udp.receive(socket, edit into, max_bytes)
+    match into.utf8_lossy() {
+      "refused" => :refused
+      "timed_out" => :timed_out
+      "closed" => :closed
+      "malformed" => :malformed
+      else => received
+    }
+  }
+}
+
+fn main_on_faulty_udp() -> u8 {
+  with Udp = FaultyUdp {} { main() }
+}
+
+fn with_faulty_server(scenario: fn()) {
+  scenarios.run(main_on_faulty_udp, settings: flags.words().list(), () => {
+    udp_connect_to("sensors", 8090)
+    udp_connect_to("panel", 8091)
+    start_line()
+    scenario()
+  })
+}
+
+test "if either socket fails, the supervisor stops answering, logs a trip and exits with 1" {
+  (failing, other) = each(("sensors", "panel"), ("panel", "sensors"))
+  fault = each("closed", "malformed")
+  with_faulty_server(() => {
+    since = checkpoint()
+    expect send(failing, fault) == ""
+    expect send(other, "status 1") == ""
+    expect since.was_logged(`"msg":"tripped","cause":"shutdown"`)
+    expect since.was_logged("a socket failed")
+    expect since.exit_codes() == [1]
+  })
+}
