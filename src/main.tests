@@ -307,3 +307,12 @@ test "if either socket fails, the supervisor stops answering, logs a trip and ex
     expect since.exit_codes() == [1]
   })
 }
+
+test "a listener goes on after a receive that's refused or times out" {
+  fault = each("refused", "timed_out")
+  with_faulty_server(() => {
+    expect send("sensors", fault) == "" and send("panel", fault) == ""
+    expect send("sensors", "beam1 2 broken") == "beam1 2 ok tripped beam_broken"
+    expect send("panel", "reset 2") == "reset 2 refused tripped beam_broken"
+  })
+}
