@@ -30,5 +30,7 @@
 - A trip keeps its first cause, and later faults aren't logged as trips until it's reset.
 - Sequence numbers and readings are forgotten when the supervisor restarts.
 - A datagram that's unreadable, too long or on the wrong port gets no reply and changes nothing.
+- A reply that can't be sent within 1 ms is dropped, so each holds up the datagrams behind it for no longer than that.
+- If either socket fails, the supervisor logs a `shutdown` trip, stops answering on both ports and exits with 1.
 - Unreadable datagrams, those on the wrong port and older numbers are logged as `datagram ignored`, at most once a second for each port.
 - A muting cycle that's cut off by a crash has a start in the log but no end.
