@@ -21,6 +21,7 @@
 ## Other rules
 
 - An event is timed when the supervisor handles it, and events count in their order of arrival.
+- If the machine's steady clock ever goes back, the supervisor ends at once, and its silence stops the line.
 - A break at the last instant of its window is in time. Muting is already over at exactly its maximum time, which runs from B2's break.
 - Muting ends when the last lamp clears. The lamps may clear in any order.
 - Only one pallet passes at a time: the next one trips the line if it breaks A1 before the last has cleared every lamp.

@@ -95,6 +95,9 @@ pub type Curtain {
   }
   claim every method except [advance] { @now == old @now }
 
+  // The time never goes back.
+  claim every method { @now >= old @now }
+
   // Only a reset clears a trip, or uses up the panel's numbers.
   claim every method except [reset] { @last_reset == old @last_reset }
   claim every method except [reset] {
@@ -146,6 +149,10 @@ pub fn Curtain.new(settings: Settings, now: MonotonicTime) -> Curtain {
 
 // A break at the last instant of a window is in time, but muting is over at its maximum.
 pub fn Curtain.advance(edit self, now: MonotonicTime) {
+  // An earlier time would stretch a window, or the maximum. The clock should never give one, and
+  // if it does, the panic ends the supervisor, whose silence stops the line.
+  require now >= @now
+
   claim @now == now
 
   @now = now

@@ -1,3 +1,6 @@
+import sim
+import tasks
+
 const settings = Settings { beams: 2, a2_window: 1s, b1_window: 2s, b2_window: 3s, max_muting: 10s }
 
 fn sensor_named(label: Str) -> Sensor { Sensor.from_label(label) else panic("no such sensor") }
@@ -168,6 +171,15 @@ test "muting ends at its maximum time, whatever the sensors say meanwhile" {
 
   curtain.wait(1us)
   expect curtain.phase == :tripped(:muting_timeout)
+}
+
+test "an earlier time is refused, so it can't stretch the muting" {
+  sim.allow_panics(1)
+  expect tasks.isolated(() => {
+    var curtain = muted()
+    curtain.wait(9s)
+    curtain.wait(-1us)
+  }) fails tasks.StopReport { .. }
 }
 
 test "a break that's overtaken by its own clearing still trips the line" {
