@@ -155,6 +155,11 @@ pub fn Curtain.advance(edit self, now: MonotonicTime) {
 
   claim @now == now
 
+  // It trips the line exactly when `time_left` has run out.
+  spec left = (old self).time_left()
+  claim if now - old @now < left { @phase == old @phase }
+  claim if now - old @now >= left and left < forever { @phase is :tripped(_) }
+
   @now = now
   @phase = match @phase {
     :entering(lamp, deadline) if now > deadline => :tripped(:window_expired(lamp))
@@ -165,6 +170,9 @@ pub fn Curtain.advance(edit self, now: MonotonicTime) {
 
 // How long it is until `advance` will trip the line, if no sensor reports.
 pub fn Curtain.time_left(self) -> Duration {
+  // The supervisor sleeps this long, so with no time at all it would spin.
+  claim result > 0s
+
   match @phase {
     :entering(_, deadline) => deadline - @now + 1us
     :muted(since) => @settings.max_muting - (@now - since)
