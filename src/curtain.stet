@@ -60,15 +60,22 @@ pub type Curtain {
     }
   }
 
-  // Partway through that, the changes so far are right, and the awaited one would be in time.
+  // Partway through that, the changes so far are right, and the deadline is the awaited lamp's.
   claim if @phase is :entering(awaited, deadline) {
     @now <= deadline and @lamp_changes.last() is some(last) and match awaited {
       :a1 => false
-      :a2 => ends_with_break(@lamp_changes, :a1) and deadline - last.at <= @settings.a2_window
-      :b1 => ends_with_a2(@lamp_changes, @settings) and deadline - last.at <= @settings.b1_window
-      :b2 => ends_with_b1(@lamp_changes, @settings) and deadline - last.at <= @settings.b2_window
+      :a2 => ends_with_break(@lamp_changes, :a1) and deadline == last.at + @settings.a2_window
+      :b1 => ends_with_a2(@lamp_changes, @settings) and deadline == last.at + @settings.b1_window
+      :b2 => ends_with_b1(@lamp_changes, @settings) and deadline == last.at + @settings.b2_window
     }
   }
+
+  // While the line runs, every sensor has been heard from.
+  claim @phase is :tripped(_) or @has_heard_all()
+
+  // Until muting starts, the lamps that are broken are just those before the awaited one.
+  claim if @phase is :guarding { @is_next(:a1) }
+  claim if @phase is :entering(awaited, _) { @is_next(awaited) }
 
   // The line never runs unmuted with anything in the curtain.
   claim if @phase is :guarding | :entering(_, _) {
@@ -104,6 +111,11 @@ pub type Curtain {
     if old @phase is :tripped(_) { @phase == old @phase }
   }
 
+  // Nothing else changes a running line, since these three are the ones that claim a true cause.
+  claim every method except [report, advance, shut_down] {
+    old @phase is :tripped(_) or @phase == old @phase
+  }
+
 spec fn ends_with_break(changes: [LampChange], lamp: Lamp) -> Bool {
   changes.last() is some(last) and last.lamp == lamp and last.level is :broken
 }
@@ -130,11 +142,63 @@ spec fn ends_with_b2(changes: [LampChange], settings: Settings) -> Bool {
     and ends_with_b1(changes[..changes.size - 1], settings)
 }
 
-// Every lamp and every configured beam has reported, and no sensor at all is broken.
-spec fn Curtain.is_all_clear(self) -> Bool {
+// Every lamp and every configured beam has reported.
+spec fn Curtain.has_heard_all(self) -> Bool {
   (every lamp: Lamp { @readings.has(:lamp(lamp)) })
     and (every number: BeamNumber { number > @settings.beams or @readings.has(:beam(number)) })
-    and (every _, reading in @readings { reading.level is :clear })
+}
+
+spec fn Curtain.is_all_clear(self) -> Bool {
+  @has_heard_all() and (every _, reading in @readings { reading.level is :clear })
+}
+
+spec fn Curtain.is_broken(self, sensor: Sensor) -> Bool { @readings.get(sensor)?.level == :broken }
+
+// The lamps before this one are broken, and the rest aren't.
+spec fn Curtain.is_next(self, lamp: Lamp) -> Bool {
+  Lamp.all.all(other => @is_broken(:lamp(other)) == (Int(other) < Int(lamp)))
+}
+
+// Whether a report to a running line is the fault that the cause names, as README.md describes it.
+spec fn Curtain.is_fault(self, cause: Cause, sensor: Sensor, reading: Reading) -> Bool {
+  is_muted = @phase is :muted(_)
+  breaks = reading.level is :broken and not @is_broken(sensor)
+  clears = reading.level is :clear and @is_broken(sensor)
+  is_only_lamp =
+    sensor is :lamp(lamp) and Lamp.all.all(other => other == lamp or not @is_broken(:lamp(other)))
+
+  match cause {
+    :beam_broken(:lamp(_)) => false
+    :beam_broken(beam) if is_muted => clears and is_only_lamp and @is_broken(beam)
+    :beam_broken(beam) => sensor == beam and breaks
+    :out_of_order(lamp) => sensor == :lamp(lamp) and breaks and (is_muted or not @is_next(lamp))
+    :cleared_early(lamp) => sensor == :lamp(lamp) and clears and not is_muted
+    :missed_event(skipper) =>
+      sensor == skipper and @readings.get(sensor) is some(last) and reading.number > last.number + 1
+    :startup | :shutdown | :window_expired(_) | :muting_timeout => false
+  }
+}
+
+spec fn window_of(lamp: Lamp, settings: Settings) -> Duration? {
+  match lamp {
+    :a1 => none
+    :a2 => settings.a2_window
+    :b1 => settings.b1_window
+    :b2 => settings.b2_window
+  }
+}
+
+// Whether the wait until `now`, on a running line, is the fault that the cause names.
+spec fn Curtain.is_overdue(self, cause: Cause, now: MonotonicTime) -> Bool {
+  match (cause, @phase) {
+    (:muting_timeout, :muted(since)) => now - since >= @settings.max_muting
+    (_, :muted(_)) => false
+    (:window_expired(lamp), _) => @is_next(lamp)
+      and window_of(lamp, @settings) is some(window)
+      and @lamp_changes.last() is some(last)
+      and now - last.at > window
+    else => false
+  }
 }
 
 spec fn Curtain.has_seen(self, sensor: Sensor, number: Int) -> Bool {
@@ -142,7 +206,7 @@ spec fn Curtain.has_seen(self, sensor: Sensor, number: Int) -> Bool {
 }
 
 pub fn Curtain.new(settings: Settings, now: MonotonicTime) -> Curtain {
-  claim result.phase is :tripped(_) and result.readings.is_empty()
+  claim result.phase is :tripped(:startup) and result.readings.is_empty()
 
   Curtain { settings, now }
 }
@@ -159,6 +223,11 @@ pub fn Curtain.advance(edit self, now: MonotonicTime) {
   spec left = (old self).time_left()
   claim if now - old @now < left { @phase == old @phase }
   claim if now - old @now >= left and left < forever { @phase is :tripped(_) }
+
+  // It trips a running line only if something is overdue, and names that as the cause.
+  claim if old @phase is not :tripped(_) and @phase is :tripped(cause) {
+    (old self).is_overdue(cause, now)
+  }
 
   @now = now
   @phase = match @phase {
@@ -211,6 +280,14 @@ pub fn Curtain.report(edit self, sensor: Sensor, reading: Reading) -> Outcome {
     @phase is :tripped(_)
   }
 
+  // It trips a running line exactly if the report is a fault, and names that as the cause.
+  claim if result is :accepted and old @phase is not :tripped(_) {
+    match @phase {
+      :tripped(cause) => (old self).is_fault(cause, sensor, reading)
+      else => every cause: Cause { not (old self).is_fault(cause, sensor, reading) }
+    }
+  }
+
   previous = @readings.get(sensor)
   if previous is some(last) and reading.number <= last.number { return :ignored(last.number) }
 
@@ -246,6 +323,8 @@ pub fn Curtain.reset(edit self, number: SequenceNumber) -> Outcome {
 }
 
 pub fn Curtain.shut_down(edit self) {
+  claim old @phase is :tripped(_) or @phase is :tripped(:shutdown)
+
   if @phase is not :tripped(_) { @phase = :tripped(:shutdown) }
 }
 
