@@ -1,6 +1,8 @@
 // The safety rules, as plain state that uses no clock, socket or log.
 import ./sensors { BeamNumber, Lamp, Level, Reading, Sensor, SequenceNumber }
 
+part good_pallet
+
 pub type TimeLimit = Duration where it > 0s, "must be more than 0s"
 
 // A lamp's window is the longest that its break may come after the break of the lamp before.

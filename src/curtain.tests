@@ -197,3 +197,14 @@ test "a sensor may start at any number, and the panel may skip some" {
   expect curtain.report(:beam(3), first) == :accepted
   expect curtain.reset(9) == :accepted and curtain.phase == :guarding
 }
+
+// The proof would also hold if it took every pallet for a bad one.
+test "the proof about good pallets covers one at the edge of every limit" {
+  (lateness, passage) = each((0s, Passage.passed), (1us, Passage.bad_pallet))
+  var steps: List<Step> = [Step { pause: 10s - 1us + lateness, sensor: :beam(1), level: :broken }]
+  for label in "B2 A1 beam1 B1 A2".words() {
+    steps.push(Step { pause: 0s, sensor: sensor_named(label), level: :clear })
+  }
+
+  expect pass_pallet(running(), Pallet { a1: 1h, a2: 1s, b1: 2s, b2: 3s, steps }) == passage
+}

@@ -1,0 +1,72 @@
+// Proves that a good pallet gets through, from its first break to its last clearing. Rules that
+// tripped the line for everything would be safe, but useless. The server never runs this.
+part of curtain
+
+pub type Pause = Duration where it >= 0s
+
+// What a sensor sees once B2 has broken, and how long that is after the step before.
+pub data Step { pause: Pause, sensor: Sensor, level: Level }
+
+// The pause before each lamp's break, and what follows.
+pub data Pallet { a1: Pause, a2: Pause, b1: Pause, b2: Pause, steps: List<Step> }
+
+pub type Passage =
+  | passed       // It was muted from B2's break to the last clearing, and the curtain guards again.
+  | still_muted  // The steps ended with the pallet at the lamps.
+  | bad_pallet   // It was too slow, broke a lamp again, or left something in the curtain.
+  | mishandled
+
+pub fn pass_pallet(take curtain: Curtain, pallet: Pallet) -> Passage {
+  require curtain.phase is :guarding
+
+  claim result is not :mishandled
+
+  settings = curtain.settings
+  if pallet.a2 > settings.a2_window { return :bad_pallet }
+  if pallet.b1 > settings.b1_window { return :bad_pallet }
+  if pallet.b2 > settings.b2_window { return :bad_pallet }
+
+  see(edit curtain, pallet.a1, :lamp(:a1), :broken)
+  see(edit curtain, pallet.a2, :lamp(:a2), :broken)
+  see(edit curtain, pallet.b1, :lamp(:b1), :broken)
+  see(edit curtain, pallet.b2, :lamp(:b2), :broken)
+  if curtain.phase is not :muted(_) { return :mishandled }
+
+  // What's really there is tracked apart from the curtain's own readings.
+  var broken = Set.of<Sensor>([:lamp(:a1), :lamp(:a2), :lamp(:b1), :lamp(:b2)]), elapsed = 0s
+  for step in pallet.steps {
+    invariant curtain.settings == settings
+    invariant curtain.phase is :muted(since) and curtain.now - since <= elapsed
+    invariant every sensor: Sensor { broken.has(sensor) == curtain.is_broken(sensor) }
+
+    elapsed += step.pause
+    if elapsed >= settings.max_muting { return :bad_pallet }
+    if step.level is :clear {
+      broken.swap_remove(step.sensor)
+    } else if broken.add(step.sensor) and step.sensor is :lamp(_) {
+      return :bad_pallet
+    }
+
+    see(edit curtain, step.pause, step.sensor, step.level)
+    if broken.is_empty() {
+      return if curtain.phase is :guarding { :passed } else { :mishandled }
+    }
+
+    if not Lamp.all.any(lamp => broken.has(:lamp(lamp))) { return :bad_pallet }
+    if curtain.phase is not :muted(_) { return :mishandled }
+  }
+
+  :still_muted
+}
+
+// After the pause, the sensor reports the level under its next number.
+fn see(edit curtain: Curtain, pause: Pause, sensor: Sensor, level: Level) {
+  claim every other: Sensor {
+    curtain.is_broken(other)
+      == if other == sensor { level is :broken } else { (old curtain).is_broken(other) }
+  }
+
+  curtain.advance(curtain.now + pause)
+  number = (curtain.readings.get(sensor)?.number else 0) + 1
+  _ = curtain.report(sensor, Reading { number, level })
+}
