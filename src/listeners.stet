@@ -3,7 +3,7 @@ import logging
 import net
 import tasks
 import server/mailbox
-import ./protocol { Request }
+import ./protocol { Answer, Request }
 import ./supervisor { Requests }
 
 // A reply that can't be sent at once is dropped, since a beam break may be waiting behind it.
@@ -36,6 +36,34 @@ fn Warnings.ignored(edit self, datagram: [u8], reason: LogLine) {
 // Handles one datagram at a time, to keep their order. Returns when it's canceled, or when the
 // socket or the supervisor has gone.
 pub fn serve(listener: Listener, socket: net.Socket) {
+  // A reply goes to the latest datagram's sender, with an answer that was given after it arrived.
+  claim before Udp.reply(_, to, bytes) {
+    last Udp.receive returned :ok(_, sender)
+      and to == sender
+      and last mailbox.call<Request, Answer>(_, request) returned answer
+      and bytes == protocol.format_reply(request, answer).bytes
+      and after Udp.receive returned _ { mailbox.call called }
+  }
+
+  // Nothing is sent in any other way.
+  claim never uses Udp except [Udp.receive, Udp.reply]
+  claim never uses Udp.reply_all
+
+  // The supervisor gets what was parsed, and only from the port that it belongs on.
+  claim before mailbox.call<Request, Answer>(_, request) {
+    last protocol.parse_request returned parsed and parsed == request and match request {
+      :report(_, _) => listener is :sensors
+      :reset(_) => listener is :panel
+      :status(_) => true
+    }
+  }
+
+  // The sensors' listener never skips a report that it could read.
+  claim before Udp.receive {
+    listener is :panel
+      or after protocol.parse_request returned some(:report(_, _)) { mailbox.call called }
+  }
+
   var warnings = Warnings {}
   loop {
     var datagram = List<u8>()

@@ -1,7 +1,6 @@
 // These tests run a listener by itself, where its timing can be seen exactly.
 import fake_net
 import sim
-import ./protocol { Answer }
 
 // A socket that can't send replies. `:timed_out` stands for a send buffer that stays full.
 data UnsentReplies { result: Udp.reply }

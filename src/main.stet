@@ -11,6 +11,10 @@ import ./listeners
 import ./sensors { BeamNumber }
 import ./supervisor { Requests }
 
+// The claims on these two functions cover every reply, since nothing else can send one.
+claim never uses Udp except [net.listen_udp, listeners.serve]
+claim never uses Requests.reply except [supervisor.run]
+
 // Lets pallets through a light curtain, and trips the line for anything else.
 data Options is cli.Cli {
   sensors: net.Address,   // where the lamps and the beams send their events

@@ -32,6 +32,20 @@ pub fn parse_request(datagram: [u8]) -> Request? {
 
 // A reply never parses as a request, so two supervisors can't be set answering each other.
 pub fn format_reply(request: Request, answer: Answer) -> Text {
+  // The line's controller acts on this word alone.
+  claim result.words().get(3) == match answer.phase {
+    :tripped(_) => "tripped"
+    :muted(_) => "muted"
+    :guarding | :entering(_, _) => "guarding"
+  }
+
+  claim if answer.phase is :tripped(cause) { result.ends_with(" tripped {cause.name}\n") }
+
+  // It also has to tell the reply to its latest poll from an earlier one.
+  claim if (request, answer.outcome) is (:status(asked), :accepted) {
+    result.starts_with("status {asked} ok ")
+  }
+
   name: Text = match request {
     :report(sensor, _) => sensor.label()
     :reset(_) => "reset"

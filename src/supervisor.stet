@@ -10,6 +10,27 @@ pub shared port Requests = mailbox.Mailbox<Request, Answer>
 // Answers requests in order of arrival, until it's canceled. It also wakes at each deadline, so
 // that the line trips on time even if nothing arrives.
 pub fn run(settings: Settings) {
+  // A caller is told what became of its own request, and the phase that this left the line in.
+  claim before Requests.reply(ticket, answer) {
+    last mailbox.receive<Request, Answer> returned some((asker, asked))
+      and ticket == asker
+      and last apply(state, request) returned outcome
+      and request == asked
+      and answer.outcome == outcome
+      and answer.phase == state.phase
+      and after mailbox.receive<Request, Answer> returned _ { apply called }
+  }
+
+  // A request is judged by a time that was read after it arrived, so no answer outlives a deadline.
+  claim before apply(state, _) {
+    last Clock.monotonic returned now
+      and state.now == now
+      and after mailbox.receive<Request, Answer> returned _ { Clock.monotonic called }
+  }
+
+  // A second curtain would have forgotten the sequence numbers.
+  claim Curtain.new.calls.size <= 1
+
   var state = Curtain.new(settings, Clock.monotonic())
   journal.record_start(state)
 
@@ -37,6 +58,14 @@ fn change<R: Owned>(edit state: Curtain, step: fn(edit Curtain) -> R) -> R {
 }
 
 fn apply(edit state: Curtain, request: Request) -> Outcome {
+  claim match request {
+    :report(sensor, reading) => Curtain.report(_, sensor, reading) returned result
+    :reset(number) => Curtain.reset(_, number) returned result
+    :status(_) => result is :accepted and identical(state, old state)
+  }
+
+  claim request is :reset(_) or Curtain.reset never called
+
   match request {
     :report(sensor, reading) => state.report(sensor, reading)
     :reset(number) => state.reset(number)
