@@ -4,6 +4,8 @@ import ./curtain { Cause, Curtain, Phase }
 import ./sensors { Sensor }
 
 pub fn record_start(state: Curtain) {
+  claim if state.phase is :tripped(cause) { record_trip(cause) called }
+
   settings = state.settings
   logging.log(
     :info,
@@ -21,19 +23,22 @@ pub fn record_start(state: Curtain) {
 
 // Logs how the state's phase differs from the one before, if it does.
 pub fn record_change(before: Phase, state: Curtain) {
+  // A trip is logged when it happens, with its own cause, and at no other time.
+  claim if state.phase is :tripped(cause) and before != state.phase { record_trip(cause) called }
+  claim before record_trip(cause) { state.phase == :tripped(cause) and before != state.phase }
+
+  // So are the start and the end of each muting cycle.
+  claim (record_muting_start called) == (state.phase is :muted(_) and before != state.phase)
+  claim (record_muting_end called) == (before is :muted(_) and before != state.phase)
+
   after = state.phase
   if after == before { return }
 
-  if before is :muted(since) {
-    result: LogLine = if after is :tripped(_) { "tripped" } else { "passed" }
-    duration = state.now - since
-    logging.log(:info, "muting ended", [("result", result)], [("duration_ms", duration.ms())])
-  }
-
+  if before is :muted(since) { record_muting_end(state.now - since, after) }
   if before is :tripped(_) { logging.info("reset") }
 
   match after {
-    :muted(_) => logging.info("muting started")
+    :muted(_) => record_muting_start()
     :tripped(cause) => record_trip(cause)
     :guarding | :entering(_, _) => {}
   }
@@ -41,6 +46,13 @@ pub fn record_change(before: Phase, state: Curtain) {
 
 pub fn record_refused_reset(blocker: Sensor) {
   logging.warn("reset refused", [("sensor", "{blocker.label()}")])
+}
+
+fn record_muting_start() { logging.info("muting started") }
+
+fn record_muting_end(duration: Duration, next: Phase) {
+  result: LogLine = if next is :tripped(_) { "tripped" } else { "passed" }
+  logging.log(:info, "muting ended", [("result", result)], [("duration_ms", duration.ms())])
 }
 
 fn record_trip(cause: Cause) {

@@ -1,7 +1,7 @@
 // The one task that owns the curtain's state. The listeners call it through a mailbox.
 import tasks
 import server/mailbox
-import ./curtain { Curtain, Outcome, Settings }
+import ./curtain { Curtain, Outcome, Phase, Settings }
 import ./journal
 import ./protocol { Answer, Request }
 
@@ -28,6 +28,14 @@ pub fn run(settings: Settings) {
       and after mailbox.receive<Request, Answer> returned _ { Clock.monotonic called }
   }
 
+  // The journal is given every change of phase, before the next one and before anyone is told.
+  claim before journal.record_change(previous, _) { is_last_recorded(previous) }
+  claim before apply(state, _) { is_last_recorded(state.phase) }
+  claim before Requests.reply(_, answer) { is_last_recorded(answer.phase) }
+
+  // The log ends with the line tripped, so no muting cycle is left open.
+  claim last journal.record_change(_, state) returned _ and state.phase is :tripped(_)
+
   // A second curtain would have forgotten the sequence numbers.
   claim Curtain.new.calls.size <= 1
 
@@ -47,6 +55,14 @@ pub fn run(settings: Settings) {
 
   Requests.close()
   change(edit state, (edit curtain) => curtain.shut_down())
+}
+
+spec fn is_last_recorded(phase: Phase) -> Bool {
+  if journal.record_change called {
+    last journal.record_change(_, state) returned _ and state.phase == phase
+  } else {
+    last journal.record_start(state) returned _ and state.phase == phase
+  }
 }
 
 // Every change goes through here, so that the log misses none.
