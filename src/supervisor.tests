@@ -1,7 +1,10 @@
 // These tests run the supervisor task with several callers at once, in many orders, and watch it
-// from outside, through its log.
+// from outside, through its log and its replies.
+import fake_net
+import net
 import sim
 import system { LogLevel, LogRecord }
+import ./listeners
 import ./sensors { Level, Reading, Sensor, SequenceNumber }
 
 const settings = Settings { beams: 1, a2_window: 1s, b1_window: 1s, b2_window: 1s, max_muting: 3s }
@@ -10,6 +13,7 @@ const settings = Settings { beams: 1, a2_window: 1s, b1_window: 1s, b2_window: 1
 shared type WatchedLine {
   muted_since: MonotonicTime? = none,
   is_tripped: Bool = false,
+  last_trip: MonotonicTime = MonotonicTime.distant_past(),
   cycles: Int = 0,
   trips: Int = 0,
 }
@@ -27,6 +31,7 @@ WatchedLine is Log {
       "muting ended" => @muted_since = none
       "tripped" => {
         @is_tripped = true
+        @last_trip = Clock.monotonic()
         @trips += 1
       }
       "reset" => @is_tripped = false
@@ -135,4 +140,120 @@ test "steady polling doesn't hold off the end of muting" {
 
     expect Log.cycles == 1 and Log.trips == 2
   }))
+}
+
+// The line as the replies tell it, with no help from the log.
+shared port Replies = HeardReplies { note_poll, note_person, note_pallet, polled_after, is_safe }
+
+type HeardReplies {
+  state: Text = "tripped",  // what the controller heard last
+  asked_at: MonotonicTime = MonotonicTime.distant_past(),
+  person_since: MonotonicTime? = none,  // when a beam got a reply to a break that still lasts
+  pallet_since: MonotonicTime? = none,  // when B2 got a reply to its break
+}
+
+fn HeardReplies.note_poll(edit self, asked_at: MonotonicTime, state: Str) {
+  @asked_at = asked_at
+  @state = state
+}
+
+fn HeardReplies.note_person(edit self, since: MonotonicTime?) { @person_since = since }
+fn HeardReplies.note_pallet(edit self, since: MonotonicTime) { @pallet_since = since }
+
+// Returns what the controller heard last, if it asked after that time.
+fn HeardReplies.polled_after(self, time: MonotonicTime) -> Text? {
+  if @asked_at > time { @state } else { none }
+}
+
+fn HeardReplies.is_safe(self) -> Bool {
+  if @person_since is some(since) and @polled_after(since) == "guarding" { return false }
+  not (@pallet_since is some(since) and @polled_after(since + settings.max_muting) == "muted")
+}
+
+fn is_controller_told_of_trip() -> Bool {
+  not Log.is_tripped or Replies.polled_after(Log.last_trip) is none | some("tripped")
+}
+
+const sensor_port: net.Port = 7000
+const panel_port: net.Port = 7001
+
+// Resends the datagram until it gets a reply, as a sensor does, and returns the state in that.
+// Returns none if the network stays down, which is safe, since the controller stops on silence.
+fn ask(port: net.Port, datagram: Str) -> Text? {
+  for _ in 0..5 {
+    :ok(socket) = Udp.connect("127.0.0.1", port) else continue
+    _ = Udp.write(socket, datagram)
+    var reply = List<u8>()
+    if tasks.limit_waits(50ms, () => Udp.receive(socket, edit reply, 512)) is :ok(_, _) {
+      return reply.utf8_lossy().words().get(3) else panic("the reply has no state")
+    }
+  }
+
+  none
+}
+
+// Simulates `clients` and both listeners, on a network that loses, repeats and reorders datagrams.
+fn simulate_over_udp(clients: fn()) {
+  fake_net.Network.set_faults(fake_net.Faults {
+    losses_per_1000: 100,
+    duplicates_per_1000: 100,
+    min_datagram_delay_ms: 1,
+    max_datagram_delay_ms: 20,
+  })
+
+  sensor_socket = net.listen_udp("127.0.0.1", sensor_port)
+  panel_socket = net.listen_udp("127.0.0.1", panel_port)
+  simulate(() => supervise(() => tasks.cancel_when(clients, () => {
+    _ = tasks.all(
+      () => listeners.serve(:sensors, sensor_socket),
+      () => listeners.serve(:panel, panel_socket),
+    )
+  })))
+}
+
+fn move_pallet() {
+  for label in ["A1", "A2", "B1"] { _ = ask(sensor_port, "{label} 2 broken") }
+
+  if ask(sensor_port, "B2 2 broken") is not none { Replies.note_pallet(Clock.monotonic()) }
+  pause()
+  for label in ["A1", "A2", "B1", "B2"] { _ = ask(sensor_port, "{label} 3 clear") }
+}
+
+fn move_person() {
+  pause()
+  if ask(sensor_port, "beam1 2 broken") is some(state) {
+    expect state is "muted" | "tripped"
+    Replies.note_person(Clock.monotonic())
+  }
+
+  pause()
+  Replies.note_person(none)
+  _ = ask(sensor_port, "beam1 3 clear")
+}
+
+fn press_reset() {
+  for number in 2..4 {
+    pause()
+    _ = ask(panel_port, "reset {number}")
+  }
+}
+
+fn poll_status() {
+  for number in 0..20 {
+    asked_at = Clock.monotonic()
+    if ask(sensor_port, "status {number}") is some(state) { Replies.note_poll(asked_at, state) }
+    _ = tasks.sleep(400ms)
+  }
+}
+
+test "on a lossy network, the controller never hears that the line may run when it mustn't"
+    with fake_net, Replies = HeardReplies {} {
+  simulate_over_udp(() => {
+    always(
+      () => Replies.is_safe() and is_controller_told_of_trip(),
+      () => {
+        _ = tasks.all(move_pallet, move_person, press_reset, poll_status)
+      },
+    )
+  })
 }
