@@ -38,7 +38,9 @@ test "each reply that can't be sent holds up a beam break for at most a millisec
   fake_net.Network.set_faults(fake_net.no_faults)
   socket = net.listen_udp("127.0.0.1", 7000)
   :ok(client) = Udp.connect("127.0.0.1", 7000) else panic("couldn't open a socket")
-  for datagram in ["status 1", "status 2", "status 3", "beam1 2 broken"] {
+
+  // The two that get a warning in place of a reply mustn't add to the delay.
+  for datagram in ["status 1", "status 2", "status 3", "unreadable", "reset 1", "beam1 2 broken"] {
     expect Udp.write(client, datagram) == :sent
   }
 

@@ -115,6 +115,22 @@ test "a setting that's missing or out of range stops the start" {
   })
 }
 
+test "a reset waits for as many beams as --beams gives" {
+  beams = each(1, 3)
+  with_server(() => {
+    kill()
+    start(flags.replace("--beams 2", "--beams {beams}").words().map(word => "{word}"))
+    for label in ["A1", "A2", "B1", "B2"] { _ = send("sensors", "{label} 1 clear") }
+
+    for beam in 1..=beams {
+      expect send("panel", "reset {beam}") == "reset {beam} refused tripped startup"
+      _ = send("sensors", "beam{beam} 1 clear")
+    }
+
+    expect send("panel", "reset 9") == "reset 9 ok guarding"
+  })
+}
+
 test "a person stops the line until the curtain is clear and the panel resets it" {
   with_server(() => {
     start_line()
@@ -182,9 +198,13 @@ test "the log has each trip, with its cause and its sensor" {
   })
 }
 
+fn log_times(since: Checkpoint) -> List<Moment> {
+  since.log_lines().filter_map(line => time.parse(try line.split('"').get(3)))
+}
+
 // The time from the log's first line to its second, by their timestamps.
 fn first_gap(since: Checkpoint) -> Duration {
-  times = since.log_lines().filter_map(line => time.parse(try line.split('"').get(3)))
+  times = log_times(since)
   times[1] - times[0]
 }
 
@@ -259,6 +279,14 @@ test "a datagram that goes unheard is logged, but at most once a second" {
     wait(1s)
     _ = send("sensors", datagram)
     expect logged(since).size == 2
+
+    // Under a steady stream of them, the next warning comes a second after that one.
+    for _ in 0..200 {
+      if logged(since).size == 2 { _ = send("sensors", datagram) }
+    }
+
+    times = log_times(since)
+    expect 1s <= times[2] - times[1] < 1.2s
   })
 }
 

@@ -6,6 +6,16 @@ expect parse_request("beam4096 0 clear")
 
 expect parse_request("reset 9223372036854775807") == :reset(Int.max_value())
 
+test "every request reads back, whatever its number" (request: Request) {
+  datagram = match request {
+    :report(sensor, reading) => "{sensor.label()} {reading.number} {reading.level.name}"
+    :reset(number) => "reset {number}"
+    :status(number) => "status {number}"
+  }
+
+  expect parse_request(datagram) == request
+}
+
 test "a malformed datagram is no request" {
   expect parse_request(
     each(

@@ -130,6 +130,17 @@ test "of several copies of a report that arrive at once, just one counts" {
   }))
 }
 
+test "the line trips as soon as a window is over, even if nothing arrives" {
+  labels = each("A1", "A1 A2", "A1 A2 B1")
+  supervise(() => {
+    for label in labels.words() { _ = report(label, 2, :broken) }
+
+    last_break = Clock.monotonic()
+    _ = tasks.sleep(1m)
+    expect 1s < Log.last_trip - last_break <= 1s + 1ms
+  })
+}
+
 test "steady polling doesn't hold off the end of muting" {
   simulate(() => supervise(() => {
     enter()
