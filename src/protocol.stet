@@ -19,6 +19,8 @@ pub fn Request.number(self) -> SequenceNumber {
 pub data Answer { outcome: Outcome, phase: Phase }
 
 pub fn parse_request(datagram: [u8]) -> Request? {
+  claim never panics
+
   match (try datagram.utf8()).words().list() {
     ["status", number] => :status(try number.parse_digits(10))
     ["reset", number] => :reset(try number.parse_digits(10))
@@ -32,6 +34,8 @@ pub fn parse_request(datagram: [u8]) -> Request? {
 
 // A reply never parses as a request, so two supervisors can't be set answering each other.
 pub fn format_reply(request: Request, answer: Answer) -> Text {
+  claim never panics
+
   // The line's controller acts on this word alone.
   claim result.words().get(3) == match answer.phase {
     :tripped(_) => "tripped"

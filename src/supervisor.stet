@@ -74,6 +74,8 @@ fn change<R: Owned>(edit state: Curtain, step: fn(edit Curtain) -> R) -> R {
 }
 
 fn apply(edit state: Curtain, request: Request) -> Outcome {
+  claim never panics
+
   claim match request {
     :report(sensor, reading) => Curtain.report(_, sensor, reading) returned result
     :reset(number) => Curtain.reset(_, number) returned result
