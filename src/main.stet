@@ -11,8 +11,9 @@ import ./listeners
 import ./sensors { BeamNumber }
 import ./supervisor { Requests }
 
-// The claims on these two functions cover every reply, since nothing else can send one.
+// Every request and every reply passes through these two functions, and so meets their claims.
 claim never uses Udp except [net.listen_udp, listeners.serve]
+claim never uses mailbox.call except [listeners.serve]
 claim never uses Requests.reply except [supervisor.run]
 
 // Lets pallets through a light curtain, and trips the line for anything else.

@@ -21,6 +21,13 @@ pub fn run(settings: Settings) {
       and after mailbox.receive<Request, Answer> returned _ { apply called }
   }
 
+  // The supervisor never makes up a report or a reset of its own.
+  claim never uses Curtain.report except [apply]
+  claim never uses Curtain.reset except [apply]
+  claim before apply(_, request) {
+    last mailbox.receive<Request, Answer> returned some((_, asked)) and request == asked
+  }
+
   // A request is judged by a time that was read after it arrived, so no answer outlives a deadline.
   claim before apply(state, _) {
     last Clock.monotonic returned now
@@ -82,7 +89,8 @@ fn apply(edit state: Curtain, request: Request) -> Outcome {
     :status(_) => result is :accepted and identical(state, old state)
   }
 
-  claim request is :reset(_) or Curtain.reset never called
+  claim before Curtain.report(_, sensor, reading) { request == :report(sensor, reading) }
+  claim before Curtain.reset(_, number) { request == :reset(number) }
 
   match request {
     :report(sensor, reading) => state.report(sensor, reading)
