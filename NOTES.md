@@ -17,6 +17,9 @@
 5. Muting always ends by its maximum time.
 6. The line is never muted while it is tripped.
 7. Every muting cycle and every trip is logged, each trip with its cause.
+8. A reply reads `tripped` whenever its request leaves the line tripped.
+9. The line trips only for a true cause, so a good pallet gets through.
+10. A supervisor that can no longer hear the beams stops answering.
 
 ## Other rules
 
