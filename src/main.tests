@@ -290,6 +290,32 @@ test "a datagram that goes unheard is logged, but at most once a second" {
   })
 }
 
+test "a panel that chatters gets every answer, but at most one line of the log a second" {
+  with_server(() => {
+    start_line()
+    _ = send("sensors", "beam1 2 broken")
+    since = checkpoint()
+    for number in 2..500 {
+      expect send("panel", "reset {number}") == "reset {number} refused tripped beam_broken"
+    }
+
+    lines = logged(since)
+    expect lines.size >= 2 and lines.all(line => line == "reset refused sensor:beam1")
+    times = log_times(since)
+    for index in 1..times.size { expect 1s <= times[index] - times[index - 1] < 1.2s }
+  })
+}
+
+test "a warning of an unreadable datagram doesn't hide a refused reset" {
+  with_server(() => {
+    since = checkpoint()
+    for datagram in ["hello", "reset 1"] { _ = send("panel", datagram) }
+
+    expect logged(since)
+      == ["datagram ignored reason:unreadable text:hello", "reset refused sensor:A1"]
+  })
+}
+
 // The simulated network's sockets never fail, so this makes them. A datagram that names one of
 // `receive`'s other results arrives as that result.
 data FaultyUdp {}
