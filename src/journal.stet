@@ -31,6 +31,9 @@ pub fn record_change(before: Phase, state: Curtain) {
   claim (record_muting_start called) == (state.phase is :muted(_) and before != state.phase)
   claim (record_muting_end called) == (before is :muted(_) and before != state.phase)
 
+  // A request that changes nothing costs the log nothing.
+  claim if before == state.phase { Log.record never called }
+
   after = state.phase
   if after == before { return }
 

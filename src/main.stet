@@ -7,6 +7,7 @@ import serving
 import tasks
 import server/mailbox
 import ./curtain { Settings, TimeLimit }
+import ./journal
 import ./listeners
 import ./sensors { BeamNumber }
 import ./supervisor { Requests }
@@ -57,6 +58,11 @@ fn main() {
 // If one task ends, so do the others. A supervisor that can't hear the beams mustn't go on saying
 // that the line may run.
 fn serve(settings: Settings, sensor_socket: net.Socket, panel_socket: net.Socket) {
+  // A flood of datagrams mustn't crowd the trips out of the log. So each line is either for a
+  // change of phase, or is a warning, whose pace is limited.
+  claim never uses Log
+    except [journal.record_start, journal.record_change, listeners.Warnings.ignored]
+
   tasks.cancel_when(
     () => supervisor.run(settings),
     () => {
