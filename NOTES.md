@@ -37,4 +37,5 @@
 - A reply that can't be sent within 1 ms is dropped, so each holds up the datagrams behind it for no longer than that.
 - If either socket fails, the supervisor logs a `shutdown` trip, stops answering on both ports and exits with 1.
 - Unreadable datagrams, those on the wrong port and older numbers are logged as `datagram ignored`, at most once a second for each port.
+- A refused reset is logged as `reset refused`, with a sensor that held it off, at most once a second.
 - A muting cycle that's cut off by a crash has a start in the log but no end.

@@ -47,10 +47,6 @@ pub fn record_change(before: Phase, state: Curtain) {
   }
 }
 
-pub fn record_refused_reset(blocker: Sensor) {
-  logging.warn("reset refused", [("sensor", "{blocker.label()}")])
-}
-
 fn record_muting_start() { logging.info("muting started") }
 
 fn record_muting_end(duration: Duration, next: Phase) {

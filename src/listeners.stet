@@ -19,18 +19,22 @@ table is_allowed(listener: Listener, request: Request) -> Bool {
   _        | _             => false
 }
 
-// A sensor that's set up wrongly goes unheard, so staff need a warning. But a flood of them could
-// crowd the trips out of the log.
+// Staff need a warning of a sensor that goes unheard, and of a reset that's refused. But a flood of
+// them could crowd the trips out of the log.
 const warning_interval = 1s
 
 type Warnings { quiet_until: MonotonicTime = MonotonicTime.distant_past() }
 
-fn Warnings.ignored(edit self, datagram: [u8], reason: LogLine) {
+fn Warnings.warn(edit self, message: LogLine, fields: [(LogLine, LogLine)]) {
   now = Clock.monotonic()
   if now < @quiet_until { return }
 
   @quiet_until = now + warning_interval
-  logging.warn("datagram ignored", [("reason", reason), ("text", "{datagram.utf8_lossy().trim()}")])
+  logging.warn(message, fields)
+}
+
+fn Warnings.ignored(edit self, datagram: [u8], reason: LogLine) {
+  @warn("datagram ignored", [("reason", reason), ("text", "{datagram.utf8_lossy().trim()}")])
 }
 
 // Handles one datagram at a time, to keep their order. Returns when it's canceled, or when the
@@ -64,7 +68,7 @@ pub fn serve(listener: Listener, socket: net.Socket) {
       or after protocol.parse_request returned some(:report(_, _)) { mailbox.call called }
   }
 
-  var warnings = Warnings {}
+  var warnings = Warnings {}, refusals = Warnings {}
   loop {
     var datagram = List<u8>()
     sender = match Udp.receive(socket, edit datagram, protocol.max_datagram_size) {
@@ -88,6 +92,10 @@ pub fn serve(listener: Listener, socket: net.Socket) {
     // Repeats are routine, but an older number may mean that the sender has restarted.
     if answer.outcome is :ignored(highest) and request.number() < highest {
       warnings.ignored(datagram, "older_number")
+    }
+
+    if answer.outcome is :refused(blocker) {
+      refusals.warn("reset refused", [("sensor", "{blocker.label()}")])
     }
 
     reply = protocol.format_reply(request, answer)

@@ -60,8 +60,7 @@ fn main() {
 fn serve(settings: Settings, sensor_socket: net.Socket, panel_socket: net.Socket) {
   // A flood of datagrams mustn't crowd the trips out of the log. So each line is either for a
   // change of phase, or is a warning, whose pace is limited.
-  claim never uses Log
-    except [journal.record_start, journal.record_change, listeners.Warnings.ignored]
+  claim never uses Log except [journal.record_start, journal.record_change, listeners.Warnings.warn]
 
   tasks.cancel_when(
     () => supervisor.run(settings),

@@ -56,7 +56,6 @@ pub fn run(settings: Settings) {
 
     (ticket, request) = call else continue
     outcome = change(edit state, (edit curtain) => apply(edit curtain, request))
-    if outcome is :refused(blocker) { journal.record_refused_reset(blocker) }
     Requests.reply(ticket, Answer { outcome, phase: state.phase })
   }
 
