@@ -46,10 +46,24 @@ pub fn run(settings: Settings) {
   // A second curtain would have forgotten the sequence numbers.
   claim Curtain.new.calls.size <= 1
 
+  // The rules go by the settings that were given, and nothing else changes their state or puts
+  // back an earlier one. So what's proved of each step holds for the whole run.
+  claim before Curtain.advance(state, _) { is_latest(state) and state.settings == settings }
+  claim before apply(state, _) { is_latest(state) }
+  claim before Curtain.shut_down(state) { is_latest(state) }
+  claim before journal.record_change(_, state) {
+    is_latest(state) or (last Curtain.shut_down(left) returned _ and identical(state, left))
+  }
+
+  // A `shutdown` trip means that the supervisor has stopped answering.
+  claim before Curtain.shut_down { Requests.close called }
+
   var state = Curtain.new(settings, Clock.monotonic())
   journal.record_start(state)
 
   while not tasks.is_canceled() {
+    invariant is_latest(state)
+
     call = tasks.limit_waits(state.time_left(), () => mailbox.receive(Requests))
     now = Clock.monotonic()
     change(edit state, (edit curtain) => curtain.advance(now))
@@ -61,6 +75,17 @@ pub fn run(settings: Settings) {
 
   Requests.close()
   change(edit state, (edit curtain) => curtain.shut_down())
+}
+
+// Whether this is the curtain as the latest time or request left it.
+spec fn is_latest(state: Curtain) -> Bool {
+  if Curtain.advance never called {
+    last Curtain.new returned left and identical(state, left)
+  } else if after Curtain.advance returned _ { apply called } {
+    last apply(left, _) returned _ and identical(state, left)
+  } else {
+    last Curtain.advance(left, _) returned _ and identical(state, left)
+  }
 }
 
 spec fn is_last_recorded(phase: Phase) -> Bool {
@@ -83,13 +108,19 @@ fn apply(edit state: Curtain, request: Request) -> Outcome {
   claim never panics
 
   claim match request {
-    :report(sensor, reading) => Curtain.report(_, sensor, reading) returned result
-    :reset(number) => Curtain.reset(_, number) returned result
+    :report(sensor, reading) =>
+      last Curtain.report(left, sensor, reading) returned result and identical(state, left)
+    :reset(number) => last Curtain.reset(left, number) returned result and identical(state, left)
     :status(_) => result is :accepted and identical(state, old state)
   }
 
-  claim before Curtain.report(_, sensor, reading) { request == :report(sensor, reading) }
-  claim before Curtain.reset(_, number) { request == :reset(number) }
+  claim before Curtain.report(given, sensor, reading) {
+    identical(given, old state) and request == :report(sensor, reading)
+  }
+
+  claim before Curtain.reset(given, number) {
+    identical(given, old state) and request == :reset(number)
+  }
 
   match request {
     :report(sensor, reading) => state.report(sensor, reading)
