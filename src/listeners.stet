@@ -62,6 +62,16 @@ pub fn serve(listener: Listener, socket: net.Socket) {
     }
   }
 
+  // Every datagram is parsed, and it's parsed just as it came.
+  claim before Udp.receive {
+    after Udp.receive returned :ok(_, _) { protocol.parse_request called }
+  }
+
+  claim before Udp.receive(_, into, _) { into.is_empty() }
+  claim before protocol.parse_request(bytes) {
+    last Udp.receive(_, received, _) returned :ok(_, _) and bytes == received
+  }
+
   // The sensors' listener never skips a report that it could read.
   claim before Udp.receive {
     listener is :panel
