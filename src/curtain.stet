@@ -259,6 +259,9 @@ pub fn Curtain.report(edit self, sensor: Sensor, reading: Reading) -> Outcome {
     result is :accepted and @readings.get(sensor) == reading
   }
 
+  // A sensor that has restarted goes on from this number, and would go unheard if it were too low.
+  claim if result is :ignored(highest) { @readings.get(sensor)?.number == highest }
+
   claim every other: Sensor {
     other == sensor or @readings.get(other) == (old @readings).get(other)
   }
@@ -307,11 +310,18 @@ pub fn Curtain.report(edit self, sensor: Sensor, reading: Reading) -> Outcome {
 pub fn Curtain.reset(edit self, number: SequenceNumber) -> Outcome {
   // A repeated or older number changes nothing. Any other clears a trip exactly if all is clear.
   claim if old @last_reset is some(last) and number <= last {
-    identical(self, old self)
+    result == :ignored(last) and identical(self, old self)
   } else {
-    @last_reset == number
+    result is not :ignored(_)
+      and @last_reset == number
       and @phase
         == if old @phase is :tripped(_) and @is_all_clear() { :guarding } else { old @phase }
+  }
+
+  // The panel is told `ok` only if the line runs, and a refusal names a sensor that's in the way.
+  claim if result is :accepted { @phase is not :tripped(_) }
+  claim if result is :refused(blocker) {
+    @phase is :tripped(_) and @readings.get(blocker)?.level != :clear
   }
 
   if @last_reset is some(last) and number <= last { return :ignored(last) }

@@ -48,6 +48,7 @@ pub fn pass_pallet(take curtain: Curtain, pallet: Pallet) -> Passage {
     }
 
     see(edit curtain, step.pause, step.sensor, step.level)
+    prove every sensor: Sensor { broken.has(sensor) == curtain.is_broken(sensor) }
     if broken.is_empty() {
       return if curtain.phase is :guarding { :passed } else { :mishandled }
     }
@@ -64,6 +65,18 @@ fn see(edit curtain: Curtain, pause: Pause, sensor: Sensor, level: Level) {
   claim every other: Sensor {
     curtain.is_broken(other)
       == if other == sensor { level is :broken } else { (old curtain).is_broken(other) }
+  }
+
+  // So it stays muted, short of the maximum, while a lamp is left and none breaks again.
+  claim if (old curtain).phase is :muted(since)
+      and curtain.now - since < curtain.settings.max_muting
+      and (sensor is :beam(_) or level is :clear or (old curtain).is_broken(sensor)) {
+    if Lamp.all.any(lamp => curtain.is_broken(:lamp(lamp))) {
+      curtain.phase == :muted(since)
+    } else {
+      curtain.phase is :guarding
+        or (curtain.phase is :tripped(:beam_broken(beam)) and curtain.is_broken(beam))
+    }
   }
 
   curtain.advance(curtain.now + pause)

@@ -40,3 +40,28 @@ test "a malformed datagram is no request" {
 test "no reply can be taken for a request" (request: Request, answer: Answer) {
   expect parse_request(format_reply(request, answer)) is none
 }
+
+test "a reply tells its sender which request it's for, and what became of it" (
+  request: Request,
+  answer: Answer,
+) {
+  reply = format_reply(request, answer)
+  [name, digits, outcome, ..] = reply.words().list() else panic("the reply is too short")
+  number = digits.to_int()
+  sent = match request {
+    :report(sensor, reading) => {
+      expect Sensor.from_label(name) == sensor
+      reading.number
+    }
+    :reset(asked) | :status(asked) => {
+      expect name == request.name
+      asked
+    }
+  }
+
+  match answer.outcome {
+    :accepted => expect outcome == "ok" and number == sent
+    :refused(_) => expect outcome == "refused" and number == sent
+    :ignored(highest) => expect outcome == "ignored" and number == highest
+  }
+}
