@@ -31,6 +31,11 @@ pub fn record_change(before: Phase, state: Curtain) {
   claim (record_muting_start called) == (state.phase is :muted(_) and before != state.phase)
   claim (record_muting_end called) == (before is :muted(_) and before != state.phase)
 
+  // A cycle is logged with its own length, and with the phase that ended it.
+  claim before record_muting_end(duration, next) {
+    before is :muted(since) and duration == state.now - since and next == state.phase
+  }
+
   // A request that changes nothing costs the log nothing.
   claim if before == state.phase { Log.record never called }
 

@@ -221,6 +221,26 @@ test "the log has each muting cycle, with how long it lasted" {
   })
 }
 
+test "a muting cycle that ends in a trip isn't logged as passed" {
+  (reports, expected) = each(
+    ("beam2 2 broken,A1 3 clear,A2 3 clear,B1 3 clear,B2 3 clear", "beam_broken sensor:beam2"),
+    ("A1 3 clear,A1 4 broken", "out_of_order sensor:A1"),
+    ("B2 4 broken", "missed_event sensor:B2"),
+  )
+  with_server(() => {
+    start_line()
+    since = checkpoint()
+    mute()
+    for report in reports.split(',') { _ = send("sensors", report) }
+
+    expect logged(since) == [
+      "muting started",
+      "muting ended result:tripped duration_ms:{first_gap(since).ms()}",
+      "tripped cause:{expected}",
+    ]
+  })
+}
+
 test "muting ends at its maximum time even if no datagram arrives" {
   with_server(() => {
     start_line()
