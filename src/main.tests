@@ -143,6 +143,14 @@ test "a person stops the line until the curtain is clear and the panel resets it
   })
 }
 
+test "a beam that restarts while it's broken is heard once it reports again, above the highest" {
+  with_server(() => {
+    start_line()
+    expect send("sensors", "beam1 {each(0, 1)} broken") == "beam1 1 ignored guarding"
+    expect send("sensors", "beam1 2 broken") == "beam1 2 ok tripped beam_broken"
+  })
+}
+
 test "only the panel's port takes resets, and only the sensors' takes reports" {
   with_server(() => {
     start_line()
