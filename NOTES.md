@@ -3,10 +3,18 @@
 ## Open questions
 
 1. **Where are B1 and B2 mounted?** SPEC.md puts two lamp pairs after the curtain, but starts muting only once all four have broken. A pallet that reaches the curtain before B1 and B2 therefore trips the line. The program keeps the rule as written, which is the safer reading. So a pallet passes only if it breaks B2 before the first beam and leaves the last lamp after the last beam, as with lamps that are aimed diagonally through the curtain. If muting should start at A2, with B1 and B2 confirming it, the rule has to change.
-2. **Should a silent sensor trip the line?** SPEC.md gives no heartbeat, so a sensor that dies keeps its last reading, and a dead beam can't stop the line.
-3. **What should a sensor do when it restarts?** If it counts from 0 again, its events are older ones, which SPEC.md says to ignore, even a beam break. Each reply gives the highest number so far, and the sensor has to go on from there.
-4. **Who may send events?** SPEC.md names no authentication, so anyone who can reach a port can act as a sensor or as the panel.
-5. **How is the line stopped?** SPEC.md names no output. The line's controller asks for the state over UDP, and has to stop on `tripped` or on no answer.
+2. **How late may a datagram be?** Events carry no time, and the sockets give none, so the supervisor goes by when it reads each one. A delay in the network or a stall of the machine can therefore break rules 1, 2, 3 and 5, as the sensors would see them:
+   - After a stall, the waiting events count as simultaneous. Breaks that were too far apart start muting, and its maximum runs from the end of the stall. The controller gets no answers meanwhile, but nothing trips.
+   - The two ports keep no order between them. A reset can overtake a beam break that's waiting, and the line then runs until that break is read, a few milliseconds later. After a stall, a reset that was pressed while a beam was broken can be read after its clearing, and the line stays running.
+
+   Given a longest delay, the supervisor could trip on a longer stall, and accept a reset only if all is clear for that long before and after it. Too short a figure would stop the line for nothing. Only times from the sensors would show a delay in the network.
+3. **Should a beam that breaks again during muting trip the line?** SPEC.md says only that a break while not muted trips. So someone who crosses the curtain behind a pallet isn't noticed while it still covers a lamp, unless they break another, and the cycle is logged as `passed`. Muting could end when the beams clear, or when B1 does, but a load with gaps would then trip the line.
+4. **Should a silent sensor trip the line?** SPEC.md gives no heartbeat, so a sensor that dies keeps its last reading, and a dead beam can't stop the line.
+5. **Should a beam break with an old number trip the line?** SPEC.md says that it changes nothing. So a sensor that restarts, or whose counter wraps, goes unheard until it goes on from the highest number, as README.md describes. One that's stuck on a single number goes unheard with no warning. After a stray report with the number 2^63 - 1, which trips the line once, that sensor can't be heard until the supervisor restarts. The alternative is to trip on any ignored break from a sensor that's taken to be clear, though a late copy would then stop the line.
+6. **Should the numbers outlast a restart?** Nothing is saved, so once every sensor has reported clear, a late copy of an old reset clears the `startup` trip. Saving the panel's last number would prevent that.
+7. **Should the line stop if the log can't be written?** It runs on when the disk is full or a pipe's reader falls behind, and those cycles and trips are lost, despite rule 7.
+8. **Who may send events?** SPEC.md names no authentication, so anyone who can reach a port can act as a sensor or as the panel.
+9. **How is the line stopped?** SPEC.md names no output. The line's controller asks for the state over UDP, and has to stop on `tripped` or on no answer.
 
 ## Rules that must always hold
 
@@ -23,7 +31,7 @@
 
 ## Other rules
 
-- An event is timed when the supervisor handles it, and events count in their order of arrival.
+- An event is timed when the supervisor handles it, and the events on each port count in their order of arrival.
 - If the machine's steady clock ever goes back, the supervisor ends at once, and its silence stops the line.
 - A break at the last instant of its window is in time. Muting is already over at exactly its maximum time, which runs from B2's break.
 - Muting ends when the last lamp clears. The lamps may clear in any order.
@@ -38,4 +46,4 @@
 - If either socket fails, the supervisor logs a `shutdown` trip, stops answering on both ports and exits with 1.
 - Unreadable datagrams, those on the wrong port and older numbers are logged as `datagram ignored`, at most once a second for each port.
 - A refused reset is logged as `reset refused`, with a sensor that held it off, at most once a second.
-- A muting cycle that's cut off by a crash has a start in the log but no end.
+- A muting cycle that's cut off by a crash, or by a signal such as SIGHUP, has a start in the log but no end.
