@@ -1,8 +1,8 @@
 // These tests run the real main on a simulated network and clock.
 import time
 import server/scenarios {
-  Checkpoint, checkpoint, kill, move_clock, run_command, send_sigterm, start, udp_connect_to, wait,
-  write_bytes,
+  Checkpoint, checkpoint, kill, main_host, move_clock, run_command, send_sigterm, start,
+  udp_connect_to, wait, write_bytes,
 }
 
 with scenarios
@@ -396,5 +396,69 @@ test "a listener goes on after a receive that's refused or times out" {
     expect send("sensors", fault) == "" and send("panel", fault) == ""
     expect send("sensors", "beam1 2 broken") == "beam1 2 ok tripped beam_broken"
     expect send("panel", "reset 2") == "reset 2 refused tripped beam_broken"
+  })
+}
+
+// A client that takes no time of its own, unlike `send`, and can leave replies for later.
+type Device { socket: net.Socket }
+
+fn Device.new(port: net.Port) -> Device {
+  :ok(socket) = Udp.connect("127.0.0.1", port) else panic("couldn't open a socket")
+  Device { socket }
+}
+
+fn Device.post(self, datagram: Str) { expect Udp.write(@socket, datagram) == :sent }
+
+// Returns the next reply, which is empty if none comes.
+fn Device.reply(self) -> Text {
+  var reply = List<u8>()
+  _ = tasks.limit_waits(1s, () => Udp.receive(@socket, edit reply, 512))
+  reply.utf8_lossy().trim()
+}
+
+// Freezes the server for `time`, as SIGSTOP does, and returns as it goes on.
+fn hold_up(time: Duration, meanwhile: fn()) {
+  end = Clock.monotonic() + time
+  main_host().pause(time)
+  meanwhile()
+  wait(end - Clock.monotonic())
+}
+
+const lamps = ["A1", "A2", "B1", "B2"]
+
+test "breaks that waited through a hold-up don't start muting" {
+  with_server(() => {
+    start_line()
+    sensors = Device(8090)
+    since = checkpoint()
+    hold_up(20s, () => {
+      for lamp in lamps {
+        sensors.post("{lamp} 2 broken")
+        wait(4s)
+      }
+    })
+
+    expect lamps.map(_ => sensors.reply()) == lamps.map(lamp => "{lamp} 2 ok tripped stalled")
+    expect logged(since) == ["tripped cause:stalled"]
+  })
+}
+
+test "a reset that waited through a hold-up doesn't clear a trip" {
+  with_server(() => {
+    start_line()
+    _ = send("sensors", "beam1 2 broken")
+    (sensors, panel) = (Device(8090), Device(8091))
+    since = checkpoint()
+    hold_up(1s, () => {
+      for number in 2..=3 { panel.post("reset {number}") }
+
+      sensors.post("beam1 3 clear")
+    })
+
+    for number in 2..=3 {
+      expect panel.reply() == "reset {number} refused tripped beam_broken"
+    }
+
+    expect logged(since) == ["reset refused reason:stalled"]
   })
 }
