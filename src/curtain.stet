@@ -12,6 +12,7 @@ pub data Settings {
   b1_window: TimeLimit,
   b2_window: TimeLimit,
   max_muting: TimeLimit,
+  max_stall: TimeLimit,
 }
 
 // Why the line tripped.
@@ -24,6 +25,7 @@ pub type Cause =
   | window_expired(Lamp)  // It didn't break in time.
   | muting_timeout
   | missed_event(Sensor)  // It skipped a sequence number.
+  | stalled  // The supervisor was held up, so it can't tell when things happened.
 
 pub type Phase =
   | guarding
@@ -50,6 +52,7 @@ pub type Curtain {
   // that too low a setting can't hide a break.
   readings: Map<Sensor, Reading> = Map(),
   last_reset: SequenceNumber? = none,
+  stall_end: MonotonicTime? = none,  // When the latest hold-up of more than `max_stall` ended.
 
   // Every time that a lamp has changed its level. It's only for the claims, and isn't stored.
   lamp_changes: ProofOnly<List<LampChange>> = proof_only([]),
@@ -91,6 +94,13 @@ pub type Curtain {
 
   // Muting never reaches its maximum time.
   claim if @phase is :muted(since) { @now - since < @settings.max_muting }
+
+  // A hold-up is any step of the time by more than `max_stall`. However the line was before it,
+  // it's tripped for that long afterwards, so what waited can't start muting or clear a trip.
+  claim every method {
+    @stall_end == if @now - old @now > @settings.max_stall { some(@now) } else { old @stall_end }
+  }
+  claim if @stall_end is some(end) and @now - end <= @settings.max_stall { @phase is :tripped(_) }
 
   // Nothing restarts the time of a muting cycle, or changes the settings.
   claim every method {
@@ -177,7 +187,7 @@ spec fn Curtain.is_fault(self, cause: Cause, sensor: Sensor, reading: Reading) -
     :cleared_early(lamp) => sensor == :lamp(lamp) and clears and not is_muted
     :missed_event(skipper) =>
       sensor == skipper and @readings.get(sensor) is some(last) and reading.number > last.number + 1
-    :startup | :shutdown | :window_expired(_) | :muting_timeout => false
+    :startup | :shutdown | :window_expired(_) | :muting_timeout | :stalled => false
   }
 }
 
@@ -193,6 +203,7 @@ spec fn window_of(lamp: Lamp, settings: Settings) -> Duration? {
 // Whether the wait until `now`, on a running line, is the fault that the cause names.
 spec fn Curtain.is_overdue(self, cause: Cause, now: MonotonicTime) -> Bool {
   match (cause, @phase) {
+    (:stalled, _) => now - @now > @settings.max_stall
     (:muting_timeout, :muted(since)) => now - since >= @settings.max_muting
     (_, :muted(_)) => false
     (:window_expired(lamp), _) => @is_next(lamp)
@@ -221,9 +232,13 @@ pub fn Curtain.advance(edit self, now: MonotonicTime) {
 
   claim @now == now
 
-  // It trips the line exactly when `time_left` has run out.
+  // A hold-up is the cause, even if a window or the maximum ran out during it.
+  spec was_held_up = now - old @now > (old @settings).max_stall
+  claim if was_held_up and old @phase is not :tripped(_) { @phase is :tripped(:stalled) }
+
+  // Otherwise it trips the line exactly when `time_left` has run out.
   spec left = (old self).time_left()
-  claim if now - old @now < left { @phase == old @phase }
+  claim if now - old @now < left and not was_held_up { @phase == old @phase }
   claim if now - old @now >= left and left < forever { @phase is :tripped(_) }
 
   // It trips a running line only if something is overdue, and names that as the cause.

@@ -1,7 +1,9 @@
 import sim
 import tasks
 
-const settings = Settings { beams: 2, a2_window: 1s, b1_window: 2s, b2_window: 3s, max_muting: 10s }
+const settings = Settings {
+  beams: 2, a2_window: 1s, b1_window: 2s, b2_window: 3s, max_muting: 10s, max_stall: 20s,
+}
 
 fn sensor_named(label: Str) -> Sensor { Sensor.from_label(label) else panic("no such sensor") }
 

@@ -16,7 +16,7 @@ test "a trip gets one line, with its cause and the sensor at fault" (cause: Caus
     :beam_broken(sensor) | :missed_event(sensor) => `,"sensor":"` + sensor.label() + `"}`
     :out_of_order(lamp) | :cleared_early(lamp) | :window_expired(lamp) =>
       `,"sensor":"` + lamp.label + `"}`
-    :startup | :shutdown | :muting_timeout => "}"
+    :startup | :shutdown | :muting_timeout | :stalled => "}"
   }
 
   record_trip(cause)

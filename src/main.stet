@@ -26,6 +26,7 @@ data Options is cli.Cli {
   b1_window: TimeLimit,   // the longest time from A2's break to B1's
   b2_window: TimeLimit,   // the longest time from B1's break to B2's
   max_muting: TimeLimit,  // the longest that the curtain may stay muted
+  max_stall: TimeLimit = 200ms,  // the longest that the supervisor may be held up
 }
 
 fn Options.settings(self) -> Settings {
@@ -35,6 +36,7 @@ fn Options.settings(self) -> Settings {
     b1_window: @b1_window,
     b2_window: @b2_window,
     max_muting: @max_muting,
+    max_stall: @max_stall,
   }
 }
 

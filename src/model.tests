@@ -9,6 +9,7 @@ const all_sensors: [Sensor] = [:lamp(:a1), :lamp(:a2), :lamp(:b1), :lamp(:b2), :
 
 const windows: [Int] = [2, 3, 4]
 const max_muting = 6
+const max_stall = 8
 
 type Model {
   now: Int = 0,
@@ -16,13 +17,20 @@ type Model {
   is_broken: [Bool; 6] = [false; 6],
   numbers: [Int; 6] = [1; 6],
   resets: Int = 1,
+  refuses_until: Int = -1,
   break_times: List<Int> = [],  // of the lamps that this pallet has broken
 }
 
 fn Model.is_muted(self) -> Bool { not @is_tripped and @break_times.size == 4 }
 
+// The supervisor doesn't look at the clock meanwhile, so a long wait is a hold-up.
 fn Model.wait(edit self, seconds: Int) {
   @now += seconds
+  if seconds > max_stall {
+    @is_tripped = true
+    @refuses_until = @now + max_stall
+  }
+
   waited = @now - (@break_times.last() else return)
   count = @break_times.size
   if (if count == 4 { waited >= max_muting } else { waited > windows[count - 1] }) {
@@ -51,12 +59,12 @@ fn Model.report(edit self, index: Index, number: Int, is_broken: Bool) {
 fn Model.reset(edit self, number: Int) {
   if number <= @resets { return }
   @resets = number
-  if not @is_broken.has(true) { @is_tripped = false }
+  if not @is_broken.has(true) and @now > @refuses_until { @is_tripped = false }
 }
 
 // From the last number used: an older one, a repeat, the next one or a skip.
 type Offset = Int where -1 <= it <= 2
-type Seconds = Int where 0 <= it <= 7
+type Seconds = Int where 0 <= it <= 9
 type LampCount = Int where 1 <= it <= 4
 
 // The last three do several things right, so that random steps get as far as muting.
@@ -71,7 +79,15 @@ type Step =
 type Both { curtain: Curtain, model: Model = Model {} }
 
 fn Both.new() -> Both {
-  settings = Settings { beams: 2, a2_window: 2s, b1_window: 3s, b2_window: 4s, max_muting: 6s }
+  settings = Settings {
+    beams: 2,
+    a2_window: 2s,
+    b1_window: 3s,
+    b2_window: 4s,
+    max_muting: 6s,
+    max_stall: 8s,
+  }
+
   var curtain = Curtain.new(settings, Clock.monotonic())
   for sensor in all_sensors {
     _ = curtain.report(sensor, Reading { number: 1, level: :clear })
