@@ -3,11 +3,6 @@
 ## Open questions
 
 1. **Where are B1 and B2 mounted?** SPEC.md puts two lamp pairs after the curtain, but starts muting only once all four have broken. A pallet that reaches the curtain before B1 and B2 therefore trips the line. The program keeps the rule as written, which is the safer reading. So a pallet passes only if it breaks B2 before the first beam and leaves the last lamp after the last beam, as with lamps that are aimed diagonally through the curtain. If muting should start at A2, with B1 and B2 confirming it, the rule has to change.
-2. **How late may a datagram be?** Events carry no time, and the sockets give none, so the supervisor goes by when it reads each one. A delay in the network or a stall of the machine can therefore break rules 1, 2, 3 and 5, as the sensors would see them:
-   - After a stall, the waiting events count as simultaneous. Breaks that were too far apart start muting, and its maximum runs from the end of the stall. The controller gets no answers meanwhile, but nothing trips.
-   - The two ports keep no order between them. A reset can overtake a beam break that's waiting, and the line then runs until that break is read, a few milliseconds later. After a stall, a reset that was pressed while a beam was broken can be read after its clearing, and the line stays running.
-
-   Given a longest delay, the supervisor could trip on a longer stall, and accept a reset only if all is clear for that long before and after it. Too short a figure would stop the line for nothing. Only times from the sensors would show a delay in the network.
 3. **Should a beam that breaks again during muting trip the line?** SPEC.md says only that a break while not muted trips. So someone who crosses the curtain behind a pallet isn't noticed while it still covers a lamp, unless they break another, and the cycle is logged as `passed`. Muting could end when the beams clear, or when B1 does, but a load with gaps would then trip the line.
 4. **Should a silent sensor trip the line?** SPEC.md gives no heartbeat, so a sensor that dies keeps its last reading, and a dead beam can't stop the line.
 5. **Should a beam break with an old number trip the line?** SPEC.md says that it changes nothing. So a sensor that restarts, or whose counter wraps, goes unheard until it goes on from the highest number, as README.md describes. One that's stuck on a single number goes unheard with no warning. After a stray report with the number 2^63 - 1, which trips the line once, that sensor can't be heard until the supervisor restarts. The alternative is to trip on any ignored break from a sensor that's taken to be clear, though a late copy would then stop the line.
@@ -28,12 +23,14 @@
 8. A reply reads `tripped` whenever its request leaves the line tripped.
 9. The line trips only for a true cause, so a good pallet gets through.
 10. A supervisor that can no longer hear the beams stops answering.
+11. Nothing that waited through a hold-up of more than `--max-stall` starts muting or clears a trip.
 
 ## Other rules
 
 - An event is timed when the supervisor handles it, and the events on each port count in their order of arrival.
 - If the machine's steady clock ever goes back, the supervisor ends at once, and its silence stops the line.
 - A break at the last instant of its window is in time. Muting is already over at exactly its maximum time, which runs from B2's break.
+- A reset at exactly `--max-stall` after a hold-up's end is still refused.
 - Muting ends when the last lamp clears. The lamps may clear in any order.
 - Only one pallet passes at a time: the next one trips the line if it breaks A1 before the last has cleared every lamp.
 - A lamp that reports its present level under a new number hasn't broken again.
@@ -45,5 +42,5 @@
 - A reply that can't be sent within 1 ms is dropped, so each holds up the datagrams behind it for no longer than that.
 - If either socket fails, the supervisor logs a `shutdown` trip, stops answering on both ports and exits with 1.
 - Unreadable datagrams, those on the wrong port and older numbers are logged as `datagram ignored`, at most once a second for each port.
-- A refused reset is logged as `reset refused`, with a sensor that held it off, at most once a second.
+- A refused reset is logged as `reset refused`, at most once a second. The line has `"reason":"stalled"` just after a hold-up, even if a sensor is broken too, and otherwise a sensor that held it off.
 - A muting cycle that's cut off by a crash, or by a signal such as SIGHUP, has a start in the log but no end.

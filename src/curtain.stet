@@ -25,7 +25,7 @@ pub type Cause =
   | window_expired(Lamp)  // It didn't break in time.
   | muting_timeout
   | missed_event(Sensor)  // It skipped a sequence number.
-  | stalled  // The supervisor was held up, so it can't tell when things happened.
+  | stalled               // The supervisor was held up, so it can't tell when things happened.
 
 pub type Phase =
   | guarding
@@ -37,7 +37,12 @@ pub type Phase =
 pub type Outcome =
   | accepted
   | ignored(highest: SequenceNumber)  // Its number was a repeat, or older.
-  | refused(blocker: Sensor)          // A reset came while this sensor wasn't known to be clear.
+  | refused(Blocker)
+
+// What held off a reset.
+pub type Blocker =
+  | sensor(Sensor)  // It wasn't known to be clear.
+  | stall           // The reset may have waited through a hold-up.
 
 data LampChange { lamp: Lamp, level: Level, at: MonotonicTime }
 
@@ -246,17 +251,34 @@ pub fn Curtain.advance(edit self, now: MonotonicTime) {
     (old self).is_overdue(cause, now)
   }
 
+  is_stall = now - @now > @settings.max_stall
   @now = now
+  if is_stall { @stall_end = now }
+
   @phase = match @phase {
+    :tripped(_) => @phase
+    _ if is_stall => :tripped(:stalled)
     :entering(lamp, deadline) if now > deadline => :tripped(:window_expired(lamp))
     :muted(since) if now - since >= @settings.max_muting => :tripped(:muting_timeout)
     else => @phase
   }
 }
 
-// How long it is until `advance` will trip the line, if no sensor reports.
-pub fn Curtain.time_left(self) -> Duration {
-  // The supervisor sleeps this long, so with no time at all it would spin.
+// How long the supervisor may sleep before it calls `advance`. A hold-up shows only as a long time
+// between two calls, so it has to wake even on a line that's quiet or tripped.
+pub fn Curtain.time_to_sleep(self) -> Duration {
+  // With no time at all it would spin, and with too much it would miss a deadline.
+  claim 0s < result <= @time_left()
+
+  // A sleep isn't taken for a hold-up, even with one of half the limit on top of it.
+  claim result + @settings.max_stall / 2 <= @settings.max_stall
+
+  // This leaves another quarter for a timer that's late.
+  min(@time_left(), max(@settings.max_stall / 4, 1us))
+}
+
+// How long it is until a window or the maximum runs out, if no sensor reports.
+fn Curtain.time_left(self) -> Duration {
   claim result > 0s
 
   match @phase {
@@ -323,27 +345,37 @@ pub fn Curtain.report(edit self, sensor: Sensor, reading: Reading) -> Outcome {
 
 // A refused reset uses up its number, so that a late copy can't restart the line by surprise.
 pub fn Curtain.reset(edit self, number: SequenceNumber) -> Outcome {
-  // A repeated or older number changes nothing. Any other clears a trip exactly if all is clear.
+  // A repeated or older number changes nothing. Any other clears a trip exactly if all is clear,
+  // and no hold-up has just ended.
+  spec is_too_soon = old @stall_end is some(end) and old @now - end <= (old @settings).max_stall
   claim if old @last_reset is some(last) and number <= last {
     result == :ignored(last) and identical(self, old self)
   } else {
     result is not :ignored(_)
       and @last_reset == number
       and @phase
-        == if old @phase is :tripped(_) and @is_all_clear() { :guarding } else { old @phase }
+        == if old @phase is :tripped(_) and @is_all_clear() and not is_too_soon {
+          :guarding
+        } else {
+          old @phase
+        }
   }
 
-  // The panel is told `ok` only if the line runs, and a refusal names a sensor that's in the way.
+  // The panel is told `ok` only if the line runs, and a refusal names what's in the way.
   claim if result is :accepted { @phase is not :tripped(_) }
   claim if result is :refused(blocker) {
-    @phase is :tripped(_) and @readings.get(blocker)?.level != :clear
+    @phase is :tripped(_) and match blocker {
+      :stall => is_too_soon
+      :sensor(sensor) => not is_too_soon and @readings.get(sensor)?.level != :clear
+    }
   }
 
   if @last_reset is some(last) and number <= last { return :ignored(last) }
 
   @last_reset = number
   if @phase is not :tripped(_) { return :accepted }
-  if @reset_blocker() is some(sensor) { return :refused(sensor) }
+  if @stall_end is some(end) and @now - end <= @settings.max_stall { return :refused(:stall) }
+  if @reset_blocker() is some(sensor) { return :refused(:sensor(sensor)) }
 
   @phase = :guarding
   :accepted

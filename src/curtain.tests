@@ -2,7 +2,12 @@ import sim
 import tasks
 
 const settings = Settings {
-  beams: 2, a2_window: 1s, b1_window: 2s, b2_window: 3s, max_muting: 10s, max_stall: 20s,
+  beams: 2,
+  a2_window: 1s,
+  b1_window: 2s,
+  b2_window: 3s,
+  max_muting: 10s,
+  max_stall: 20s,
 }
 
 fn sensor_named(label: Str) -> Sensor { Sensor.from_label(label) else panic("no such sensor") }
@@ -28,7 +33,7 @@ test "a reset is refused until every sensor has reported" {
   silent = each("A1", "A2", "B1", "B2", "beam1", "beam2")
   var curtain = Curtain.new(settings, Clock.monotonic())
   curtain.set("A1 A2 B1 B2 beam1 beam2".replace(silent, ""), :clear)
-  expect curtain.reset(1) == :refused(sensor_named(silent))
+  expect curtain.reset(1) == :refused(:sensor(sensor_named(silent)))
   expect curtain.phase == :tripped(:startup)
 }
 
@@ -36,7 +41,7 @@ test "a beam break trips the line until a reset, even from a beam that wasn't co
   beam = each("beam1", "beam2", "beam3")
   var curtain = running()
   curtain.set(beam, :broken)
-  expect curtain.reset(2) == :refused(sensor_named(beam))
+  expect curtain.reset(2) == :refused(:sensor(sensor_named(beam)))
 
   curtain.set(beam, :clear)
   expect curtain.phase == :tripped(:beam_broken(sensor_named(beam)))
@@ -48,7 +53,7 @@ test "a trip keeps its first cause, and a broken lamp holds off a reset" {
   var curtain = running()
   curtain.set("beam1 beam2 {lamp}", :broken)
   curtain.set("beam1 beam2", :clear)
-  expect curtain.reset(2) == :refused(sensor_named(lamp))
+  expect curtain.reset(2) == :refused(:sensor(sensor_named(lamp)))
   expect curtain.phase == :tripped(:beam_broken(:beam(1)))
 }
 
@@ -63,7 +68,7 @@ test "a repeated or older report changes nothing" {
 test "a late copy of a refused reset doesn't clear the trip" {
   var curtain = running()
   curtain.set("beam1", :broken)
-  expect curtain.reset(2) == :refused(:beam(1))
+  expect curtain.reset(2) == :refused(:sensor(:beam(1)))
 
   curtain.set("beam1", :clear)
   expect curtain.reset(each(1, 2)) == :ignored(2)
@@ -209,4 +214,32 @@ test "the proof about good pallets covers one at the edge of every limit" {
   }
 
   expect pass_pallet(running(), Pallet { a1: 1h, a2: 1s, b1: 2s, b2: 3s, steps }) == passage
+}
+
+test "a hold-up past the limit trips a running line, whatever else ran out" {
+  var curtain = running()
+  curtain.set(each("", "A1", "A1 A2 B1 B2"), :broken)
+
+  var shorter = copy curtain
+  shorter.wait(20s)
+  expect shorter.phase != :tripped(:stalled)
+
+  curtain.wait(20s + 1us)
+  expect curtain.phase == :tripped(:stalled)
+}
+
+test "after a hold-up, resets are refused up to and including the limit's last microsecond" {
+  (beams, cause) = each(("", Cause.stalled), ("beam1", Cause.beam_broken(:beam(1))))
+  var curtain = running()
+  curtain.set(beams, :broken)
+  curtain.wait(1m)
+  expect curtain.reset(2) == :refused(:stall)
+
+  curtain.set(beams, :clear)
+  curtain.wait(20s)
+  expect curtain.reset(3) == :refused(:stall) and curtain.phase == :tripped(cause)
+
+  curtain.wait(1us)
+  expect curtain.reset(3) == :ignored(3)
+  expect curtain.reset(4) == :accepted and curtain.phase == :guarding
 }

@@ -79,7 +79,33 @@ fn see(edit curtain: Curtain, pause: Pause, sensor: Sensor, level: Level) {
     }
   }
 
-  curtain.advance(curtain.now + pause)
+  sleep_until(edit curtain, curtain.now + pause)
   number = (curtain.readings.get(sensor)?.number else 0) + 1
   _ = curtain.report(sensor, Reading { number, level })
+}
+
+// Time passes as it does for a supervisor that isn't held up.
+fn sleep_until(edit curtain: Curtain, end: MonotonicTime) {
+  require end >= curtain.now
+
+  claim curtain.now == end and is_only_later(curtain, old curtain)
+
+  while curtain.now < end {
+    invariant curtain.now <= end and is_only_later(curtain, old curtain)
+
+    curtain.advance(min(curtain.now + curtain.time_to_sleep(), end))
+  }
+}
+
+// Whether just the time differs, as long as no deadline has passed.
+spec fn is_only_later(curtain: Curtain, earlier: Curtain) -> Bool {
+  is_in_time = match earlier.phase {
+    :entering(_, deadline) => curtain.now <= deadline
+    :muted(since) => curtain.now - since < earlier.settings.max_muting
+    :guarding | :tripped(_) => true
+  }
+
+  curtain.settings == earlier.settings
+    and identical(curtain.readings, earlier.readings)
+    and if is_in_time { curtain.phase == earlier.phase }
 }

@@ -15,6 +15,7 @@ pub fn record_start(state: Curtain) {
       ("b1_window", "{settings.b1_window}"),
       ("b2_window", "{settings.b2_window}"),
       ("max_muting", "{settings.max_muting}"),
+      ("max_stall", "{settings.max_stall}"),
     ],
     [("beams", settings.beams)],
   )

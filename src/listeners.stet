@@ -105,7 +105,10 @@ pub fn serve(listener: Listener, socket: net.Socket) {
     }
 
     if answer.outcome is :refused(blocker) {
-      refusals.warn("reset refused", [("sensor", "{blocker.label()}")])
+      match blocker {
+        :sensor(sensor) => refusals.warn("reset refused", [("sensor", "{sensor.label()}")])
+        :stall => refusals.warn("reset refused", [("reason", "stalled")])
+      }
     }
 
     reply = protocol.format_reply(request, answer)

@@ -19,13 +19,13 @@ claim never uses Requests.reply except [supervisor.run]
 
 // Lets pallets through a light curtain, and trips the line for anything else.
 data Options is cli.Cli {
-  sensors: net.Address,   // where the lamps and the beams send their events
-  panel: net.Address,     // where the reset panel sends its resets
-  beams: BeamNumber,      // how many beams the curtain has
-  a2_window: TimeLimit,   // the longest time from A1's break to A2's
-  b1_window: TimeLimit,   // the longest time from A2's break to B1's
-  b2_window: TimeLimit,   // the longest time from B1's break to B2's
-  max_muting: TimeLimit,  // the longest that the curtain may stay muted
+  sensors: net.Address,          // where the lamps and the beams send their events
+  panel: net.Address,            // where the reset panel sends its resets
+  beams: BeamNumber,             // how many beams the curtain has
+  a2_window: TimeLimit,          // the longest time from A1's break to A2's
+  b1_window: TimeLimit,          // the longest time from A2's break to B1's
+  b2_window: TimeLimit,          // the longest time from B1's break to B2's
+  max_muting: TimeLimit,         // the longest that the curtain may stay muted
   max_stall: TimeLimit = 200ms,  // the longest that the supervisor may be held up
 }
 
@@ -44,6 +44,9 @@ fn Options.settings(self) -> Settings {
 fn main() {
   options = cli.read<Options>("muting-supervisor")
   _serving = serving.begin()
+
+  // Datagrams can wait from the moment that a socket opens, so a hold-up counts from before then.
+  began = Clock.monotonic()
   sensor_socket = net.listen_udp(options.sensors.host, options.sensors.port)
   panel_socket = net.listen_udp(options.panel.host, options.panel.port)
   Console.line("ready")
@@ -51,7 +54,7 @@ fn main() {
   with Log = logging.JsonLogger.new(), Requests = mailbox.new() {
     stopped = tasks.cancel_when(
       () => Signal.wait_for_term(),
-      () => serve(options.settings(), sensor_socket, panel_socket),
+      () => serve(options.settings(), began, sensor_socket, panel_socket),
     )
     if stopped is not :stop { fail error.other("a socket failed") }
   }
@@ -59,13 +62,18 @@ fn main() {
 
 // If one task ends, so do the others. A supervisor that can't hear the beams mustn't go on saying
 // that the line may run.
-fn serve(settings: Settings, sensor_socket: net.Socket, panel_socket: net.Socket) {
+fn serve(
+  settings: Settings,
+  began: MonotonicTime,
+  sensor_socket: net.Socket,
+  panel_socket: net.Socket,
+) {
   // A flood of datagrams mustn't crowd the trips out of the log. So each line is either for a
   // change of phase, or is a warning, whose pace is limited.
   claim never uses Log except [journal.record_start, journal.record_change, listeners.Warnings.warn]
 
   tasks.cancel_when(
-    () => supervisor.run(settings),
+    () => supervisor.run(settings, began),
     () => {
       tasks.cancel_when(
         () => listeners.serve(:sensors, sensor_socket),

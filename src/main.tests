@@ -272,7 +272,7 @@ test "the log has the settings, the first trip and each reset" {
     _ = send("panel", "reset 0")
     start_line()
     expect logged(since) == [
-      "started a2_window:1s b1_window:2s b2_window:3s max_muting:10s beams:2",
+      "started a2_window:1s b1_window:2s b2_window:3s max_muting:10s max_stall:200ms beams:2",
       "tripped cause:startup",
       "reset refused sensor:A1",
       "reset",
@@ -460,5 +460,43 @@ test "a reset that waited through a hold-up doesn't clear a trip" {
     }
 
     expect logged(since) == ["reset refused reason:stalled"]
+  })
+}
+
+test "a hold-up past --max-stall trips a quiet line, and one of under half never does" {
+  (option, limit) = each(("", 200ms), ("--max-stall 2s", 2s))
+  eighths = each(0..8)  // It may begin at any point in the supervisor's sleep.
+  with_server(() => {
+    kill()
+    start("{flags} {option}".words().map(word => "{word}"))
+    start_line()
+    since = checkpoint()
+    wait(limit * 5)
+    for _ in 0..3 {
+      wait(limit + limit * eighths / 8)
+      hold_up(limit / 2 - 1ms, () => {})
+    }
+
+    wait(limit + limit * eighths / 8)
+    expect logged(since).is_empty()
+
+    hold_up(limit + 1ms, () => {})
+    wait(limit / 4)
+    expect logged(since) == ["tripped cause:stalled"]
+  })
+}
+
+test "a hold-up ends a muting cycle, and is the cause even if it outlasts the maximum" {
+  with_server(() => {
+    start_line()
+    since = checkpoint()
+    mute()
+    hold_up(each(1s, 20s), () => {})
+    expect send("sensors", "status 1") == "status 1 ok tripped stalled"
+    expect logged(since) == [
+      "muting started",
+      "muting ended result:tripped duration_ms:{first_gap(since).ms()}",
+      "tripped cause:stalled",
+    ]
   })
 }

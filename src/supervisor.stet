@@ -7,9 +7,9 @@ import ./protocol { Answer, Request }
 
 pub shared port Requests = mailbox.Mailbox<Request, Answer>
 
-// Answers requests in order of arrival, until it's canceled. It also wakes at each deadline, so
-// that the line trips on time even if nothing arrives.
-pub fn run(settings: Settings) {
+// Answers requests in order of arrival, until it's canceled. It also wakes by itself, so that a
+// deadline or a hold-up trips the line even if nothing arrives. No request is older than `began`.
+pub fn run(settings: Settings, began: MonotonicTime) {
   // A caller is told what became of its own request, and the phase that this left the line in.
   claim before Requests.reply(ticket, answer) {
     last mailbox.receive<Request, Answer> returned some((asker, asked))
@@ -58,13 +58,13 @@ pub fn run(settings: Settings) {
   // A `shutdown` trip means that the supervisor has stopped answering.
   claim before Curtain.shut_down { Requests.close called }
 
-  var state = Curtain.new(settings, Clock.monotonic())
+  var state = Curtain.new(settings, began)
   journal.record_start(state)
 
   while not tasks.is_canceled() {
     invariant is_latest(state)
 
-    call = tasks.limit_waits(state.time_left(), () => mailbox.receive(Requests))
+    call = tasks.limit_waits(state.time_to_sleep(), () => mailbox.receive(Requests))
     now = Clock.monotonic()
     change(edit state, (edit curtain) => curtain.advance(now))
 

@@ -7,7 +7,14 @@ import system { LogLevel, LogRecord }
 import ./listeners
 import ./sensors { Level, Reading, Sensor, SequenceNumber }
 
-const settings = Settings { beams: 1, a2_window: 1s, b1_window: 1s, b2_window: 1s, max_muting: 3s, max_stall: 2s }
+const settings = Settings {
+  beams: 1,
+  a2_window: 1s,
+  b1_window: 1s,
+  b2_window: 1s,
+  max_muting: 3s,
+  max_stall: 2s,
+}
 
 // The line as the log tells it. Muting and tripping are tracked apart, so they could overlap.
 shared type WatchedLine {
@@ -68,7 +75,7 @@ fn supervise(callers: fn()) {
           expect mailbox.call(Requests, :reset(1)).phase == :guarding
           callers()
         },
-        () => run(settings),
+        () => run(settings, Clock.monotonic()),
       )
     },
   )

@@ -74,7 +74,7 @@ fn main() {
   port = settings.port("PORT") else panic("PORT isn't set")
   panel_port = net.Port.of(port.number() + 1) else panic("PORT is too high")
   flags = "--sensors 127.0.0.1:{port} --panel 127.0.0.1:{panel_port} --beams {beams}"
-    + " --a2-window 20s --b1-window 20s --b2-window 20s --max-muting 5s"
+    + " --a2-window 20s --b1-window 20s --b2-window 20s --max-muting 5s --max-stall 2s"
   command = exec.any_program(program, flags.words().map(word => "{word}"))
   :started(server) = exec.start(command, exec.Start {
     output: :pipe,
