@@ -500,3 +500,62 @@ test "a hold-up ends a muting cycle, and is the cause even if it outlasts the ma
     ]
   })
 }
+
+// The reply to a poll with this number can't be sent, so its listener spends a millisecond on it.
+const slow_poll = "status 999"
+
+data SlowUdp {}
+
+SlowUdp is Udp {
+  forward listen, connect, connect_public, close
+  forward write, write_all, send, send_public, receive, receive_now, reply_all
+
+  fn reply(self, socket: net.Socket, to: net.Peer, bytes: [u8]) -> Udp.reply {
+    if not bytes.starts_with(slow_poll) { return Udp.reply(socket, to, bytes) }
+
+    _ = tasks.sleep(forever)
+    :timed_out
+  }
+}
+
+fn main_on_slow_udp() -> u8 {
+  with Udp = SlowUdp {} { main() }
+}
+
+// Twenty slow polls take longer to read than this server's --max-stall.
+fn with_slow_server(scenario: fn(Device, Device)) {
+  scenarios.run(main_on_slow_udp, settings: "{flags} --max-stall 16ms".words().list(), () => {
+    udp_connect_to("sensors", 8090)
+    udp_connect_to("panel", 8091)
+    start_line()
+    scenario(Device(8090), Device(8091))
+  })
+}
+
+test "a reset that waited is refused, however long the queue before it takes" {
+  with_slow_server((_, panel) => {
+    hold_up(1s, () => {
+      for _ in 0..40 { panel.post(slow_poll) }
+
+      panel.post("reset 2")
+    })
+
+    expect panel.reply() == "reset 2 refused tripped stalled"
+    expect send("panel", "reset 3") == "reset 3 ok guarding"
+  })
+}
+
+test "a later reset doesn't let breaks that are still waiting start muting" {
+  with_slow_server((sensors, panel) => {
+    hold_up(1s, () => {
+      for _ in 0..40 { sensors.post(slow_poll) }
+
+      for lamp in lamps { sensors.post("{lamp} 2 broken") }
+    })
+
+    wait(25ms)
+    panel.post("reset 2")
+    expect lamps.map(_ => sensors.reply()) == lamps.map(lamp => "{lamp} 2 ok tripped stalled")
+    expect panel.reply() == "reset 2 refused tripped stalled"
+  })
+}
