@@ -559,3 +559,45 @@ test "a later reset doesn't let breaks that are still waiting start muting" {
     expect panel.reply() == "reset 2 refused tripped stalled"
   })
 }
+
+type Waiting = reset | pallet | polls_at_sensors | polls_at_panel
+type WaitingList = List<Waiting> where it.size <= 6
+
+test "nothing that waited starts muting or clears a trip, and the line can then be reset" (
+  waiting: WaitingList,
+  is_tripped: Bool,
+) {
+  with_slow_server((sensors, panel) => {
+    if is_tripped { _ = send("sensors", "beam1 3 clear") }
+
+    since = checkpoint()
+    hold_up(1s, () => {
+      for index, item in waiting {
+        match item {
+          :reset => panel.post("reset {index + 2}")
+          :pallet => {
+            first = 2 + 2 * waiting[..index].count(earlier => earlier is :pallet)
+            for lamp in lamps { sensors.post("{lamp} {first} broken") }
+            for lamp in lamps { sensors.post("{lamp} {first + 1} clear") }
+          }
+          :polls_at_sensors => for _ in 0..20 { sensors.post(slow_poll) }
+          :polls_at_panel => for _ in 0..20 { panel.post(slow_poll) }
+        }
+      }
+    })
+
+    // Meanwhile someone keeps pressing reset.
+    presser = Device(8091)
+    for number in 100..130 {
+      presser.post("reset {number}")
+      wait(5ms)
+    }
+
+    for item in waiting {
+      if item is :reset { expect panel.reply().contains("refused tripped") }
+    }
+
+    expect not since.was_logged("muting started")
+    expect send("sensors", "status 1") == "status 1 ok guarding"
+  })
+}
