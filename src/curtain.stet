@@ -15,6 +15,9 @@ pub data Settings {
   max_stall: TimeLimit,
 }
 
+// How often to look for a hold-up. One of half the limit then leaves a quarter for a late timer.
+pub fn Settings.check_interval(self) -> Duration { max(@max_stall / 4, 1us) }
+
 // Why the line tripped.
 pub type Cause =
   | startup
@@ -42,7 +45,7 @@ pub type Outcome =
 // What held off a reset.
 pub type Blocker =
   | sensor(Sensor)  // It wasn't known to be clear.
-  | stall           // The reset may have waited through a hold-up.
+  | stall           // It, or a report that's still to come, may have waited through a hold-up.
 
 data LampChange { lamp: Lamp, level: Level, at: MonotonicTime }
 
@@ -273,8 +276,7 @@ pub fn Curtain.time_to_sleep(self) -> Duration {
   // A sleep isn't taken for a hold-up, even with one of half the limit on top of it.
   claim result + @settings.max_stall / 2 <= @settings.max_stall
 
-  // This leaves another quarter for a timer that's late.
-  min(@time_left(), max(@settings.max_stall / 4, 1us))
+  min(@time_left(), @settings.check_interval())
 }
 
 // How long it is until a window or the maximum runs out, if no sensor reports.
@@ -344,10 +346,12 @@ pub fn Curtain.report(edit self, sensor: Sensor, reading: Reading) -> Outcome {
 }
 
 // A refused reset uses up its number, so that a late copy can't restart the line by surprise.
-pub fn Curtain.reset(edit self, number: SequenceNumber) -> Outcome {
+// Every datagram that arrived before `heard_until` has been handled, on both ports.
+pub fn Curtain.reset(edit self, number: SequenceNumber, heard_until: MonotonicTime) -> Outcome {
   // A repeated or older number changes nothing. Any other clears a trip exactly if all is clear,
-  // and no hold-up has just ended.
-  spec is_too_soon = old @stall_end is some(end) and old @now - end <= (old @settings).max_stall
+  // no hold-up has just ended, and nothing that waited through one is still to be handled.
+  spec is_too_soon = old @stall_end is some(end)
+    and (old @now - end <= (old @settings).max_stall or heard_until < end)
   claim if old @last_reset is some(last) and number <= last {
     result == :ignored(last) and identical(self, old self)
   } else {
@@ -374,7 +378,10 @@ pub fn Curtain.reset(edit self, number: SequenceNumber) -> Outcome {
 
   @last_reset = number
   if @phase is not :tripped(_) { return :accepted }
-  if @stall_end is some(end) and @now - end <= @settings.max_stall { return :refused(:stall) }
+  if @stall_end is some(end) and (@now - end <= @settings.max_stall or heard_until < end) {
+    return :refused(:stall)
+  }
+
   if @reset_blocker() is some(sensor) { return :refused(:sensor(sensor)) }
 
   @phase = :guarding

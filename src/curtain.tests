@@ -21,11 +21,14 @@ fn Curtain.set(edit self, labels: Str, level: Level) {
   }
 }
 
+// A reset, with nothing waiting at either port.
+fn Curtain.press(edit self, number: SequenceNumber) -> Outcome { @reset(number, @now) }
+
 // Each sensor has used the number 1, and so has the panel.
 fn running() -> Curtain {
   var curtain = Curtain.new(settings, Clock.monotonic())
   curtain.set("A1 A2 B1 B2 beam1 beam2", :clear)
-  expect curtain.reset(1) == :accepted and curtain.phase == :guarding
+  expect curtain.press(1) == :accepted and curtain.phase == :guarding
   curtain
 }
 
@@ -33,7 +36,7 @@ test "a reset is refused until every sensor has reported" {
   silent = each("A1", "A2", "B1", "B2", "beam1", "beam2")
   var curtain = Curtain.new(settings, Clock.monotonic())
   curtain.set("A1 A2 B1 B2 beam1 beam2".replace(silent, ""), :clear)
-  expect curtain.reset(1) == :refused(:sensor(sensor_named(silent)))
+  expect curtain.press(1) == :refused(:sensor(sensor_named(silent)))
   expect curtain.phase == :tripped(:startup)
 }
 
@@ -41,11 +44,11 @@ test "a beam break trips the line until a reset, even from a beam that wasn't co
   beam = each("beam1", "beam2", "beam3")
   var curtain = running()
   curtain.set(beam, :broken)
-  expect curtain.reset(2) == :refused(:sensor(sensor_named(beam)))
+  expect curtain.press(2) == :refused(:sensor(sensor_named(beam)))
 
   curtain.set(beam, :clear)
   expect curtain.phase == :tripped(:beam_broken(sensor_named(beam)))
-  expect curtain.reset(3) == :accepted and curtain.phase == :guarding
+  expect curtain.press(3) == :accepted and curtain.phase == :guarding
 }
 
 test "a trip keeps its first cause, and a broken lamp holds off a reset" {
@@ -53,7 +56,7 @@ test "a trip keeps its first cause, and a broken lamp holds off a reset" {
   var curtain = running()
   curtain.set("beam1 beam2 {lamp}", :broken)
   curtain.set("beam1 beam2", :clear)
-  expect curtain.reset(2) == :refused(:sensor(sensor_named(lamp)))
+  expect curtain.press(2) == :refused(:sensor(sensor_named(lamp)))
   expect curtain.phase == :tripped(:beam_broken(:beam(1)))
 }
 
@@ -68,10 +71,10 @@ test "a repeated or older report changes nothing" {
 test "a late copy of a refused reset doesn't clear the trip" {
   var curtain = running()
   curtain.set("beam1", :broken)
-  expect curtain.reset(2) == :refused(:sensor(:beam(1)))
+  expect curtain.press(2) == :refused(:sensor(:beam(1)))
 
   curtain.set("beam1", :clear)
-  expect curtain.reset(each(1, 2)) == :ignored(2)
+  expect curtain.press(each(1, 2)) == :ignored(2)
   expect curtain.phase is :tripped(_)
 }
 
@@ -146,7 +149,7 @@ test "a lamp that says again what it said before is no new break" {
 
 test "a reset does nothing to a line that isn't tripped" {
   var curtain = muted()
-  expect curtain.reset(2) == :accepted and curtain.phase is :muted(_)
+  expect curtain.press(2) == :accepted and curtain.phase is :muted(_)
 }
 
 fn Curtain.wait(edit self, time: Duration) { @advance(@now + time) }
@@ -195,14 +198,14 @@ test "a break that's overtaken by its own clearing still trips the line" {
   expect curtain.report(sensor, Reading { number: 3, level: :clear }) == :accepted
   expect curtain.report(sensor, Reading { number: 2, level: :broken }) == :ignored(3)
   expect curtain.phase == :tripped(:missed_event(sensor))
-  expect curtain.reset(2) == :accepted and curtain.phase == :guarding
+  expect curtain.press(2) == :accepted and curtain.phase == :guarding
 }
 
 test "a sensor may start at any number, and the panel may skip some" {
   var curtain = running()
   first = Reading { number: each(0, Int.max_value()), level: :clear }
   expect curtain.report(:beam(3), first) == :accepted
-  expect curtain.reset(9) == :accepted and curtain.phase == :guarding
+  expect curtain.press(9) == :accepted and curtain.phase == :guarding
 }
 
 // The proof would also hold if it took every pallet for a bad one.
@@ -233,13 +236,23 @@ test "after a hold-up, resets are refused up to and including the limit's last m
   var curtain = running()
   curtain.set(beams, :broken)
   curtain.wait(1m)
-  expect curtain.reset(2) == :refused(:stall)
+  expect curtain.press(2) == :refused(:stall)
 
   curtain.set(beams, :clear)
   curtain.wait(20s)
-  expect curtain.reset(3) == :refused(:stall) and curtain.phase == :tripped(cause)
+  expect curtain.press(3) == :refused(:stall) and curtain.phase == :tripped(cause)
 
   curtain.wait(1us)
-  expect curtain.reset(3) == :ignored(3)
-  expect curtain.reset(4) == :accepted and curtain.phase == :guarding
+  expect curtain.press(3) == :ignored(3)
+  expect curtain.press(4) == :accepted and curtain.phase == :guarding
+}
+
+test "a reset is refused until all that waited through a hold-up has been handled" {
+  var curtain = running()
+  curtain.wait(1m)
+  stall_end = curtain.now
+  for _ in 0..3 { curtain.wait(20s) }
+
+  expect curtain.reset(2, stall_end - 1us) == :refused(:stall)
+  expect curtain.reset(3, stall_end) == :accepted
 }

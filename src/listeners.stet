@@ -3,14 +3,13 @@ import logging
 import net
 import tasks
 import server/mailbox
-import ./protocol { Answer, Request }
+import ./backlog { Backlog }
+import ./curtain { Settings }
+import ./protocol { Answer, Listener, Request }
 import ./supervisor { Requests }
 
 // A reply that can't be sent at once is dropped, since a beam break may be waiting behind it.
 const reply_timeout = 1ms
-
-// The panel has a port of its own, so that a firewall can keep resets from the sensors' network.
-pub type Listener = sensors | panel
 
 table is_allowed(listener: Listener, request: Request) -> Bool {
   :sensors | :report(_, _) => true
@@ -39,18 +38,18 @@ fn Warnings.ignored(edit self, datagram: [u8], reason: LogLine) {
 
 // Handles one datagram at a time, to keep their order. Returns when it's canceled, or when the
 // socket or the supervisor has gone.
-pub fn serve(listener: Listener, socket: net.Socket) {
+pub fn serve(listener: Listener, socket: net.Socket, settings: Settings) {
   // A reply goes to the latest datagram's sender, with an answer that was given after it arrived.
   claim before Udp.reply(_, to, bytes) {
-    last Udp.receive returned :ok(_, sender)
+    last receive returned :ok(_, sender)
       and to == sender
       and last mailbox.call<Request, Answer>(_, request) returned answer
       and bytes == protocol.format_reply(request, answer).bytes
-      and after Udp.receive returned _ { mailbox.call called }
+      and after receive returned _ { mailbox.call called }
   }
 
   // Nothing is sent in any other way.
-  claim never uses Udp except [Udp.receive, Udp.reply]
+  claim never uses Udp except [Udp.receive, Udp.receive_now, Udp.reply]
   claim never uses Udp.reply_all
 
   // The supervisor gets what was parsed, and only from the port that it belongs on.
@@ -63,17 +62,18 @@ pub fn serve(listener: Listener, socket: net.Socket) {
   }
 
   // Every datagram is parsed, and it's parsed just as it came.
-  claim before Udp.receive {
-    after Udp.receive returned :ok(_, _) { protocol.parse_request called }
+  claim before receive {
+    after receive returned :ok(_, _) { protocol.parse_request called }
   }
 
-  claim before Udp.receive(_, into, _) { into.is_empty() }
+  claim never uses Udp except [receive, Udp.reply]
+  claim before receive(_, _, into, _) { into.is_empty() }
   claim before protocol.parse_request(bytes) {
-    last Udp.receive(_, received, _) returned :ok(_, _) and bytes == received
+    last receive(_, _, received, _) returned :ok(_, _) and bytes == received
   }
 
   // The sensors' listener never skips a report that it could read.
-  claim before Udp.receive {
+  claim before receive {
     listener is :panel
       or after protocol.parse_request returned some(:report(_, _)) { mailbox.call called }
   }
@@ -81,7 +81,7 @@ pub fn serve(listener: Listener, socket: net.Socket) {
   var warnings = Warnings {}, refusals = Warnings {}
   loop {
     var datagram = List<u8>()
-    sender = match Udp.receive(socket, edit datagram, protocol.max_datagram_size) {
+    sender = match receive(listener, socket, edit datagram, settings.check_interval()) {
       :ok(_, peer) => peer
       :refused | :timed_out => continue
       :closed | :canceled | :malformed => return
@@ -113,5 +113,52 @@ pub fn serve(listener: Listener, socket: net.Socket) {
 
     reply = protocol.format_reply(request, answer)
     _ = tasks.limit_waits(reply_timeout, () => Udp.reply(socket, sender, reply))
+  }
+}
+
+// Returns the next datagram, as `Udp.receive` does, and notes when none was waiting. It gives up
+// after `interval`, so that a quiet socket is soon noted again.
+fn receive(
+  listener: Listener,
+  socket: net.Socket,
+  edit into: List<u8>,
+  interval: Duration,
+) -> Udp.receive {
+  // What a socket gives is passed on as it came, and no datagram is passed over.
+  claim before Udp.receive_now(_, given, _) { given == old into }
+  claim Udp.receive_now.calls.size <= 1 and Udp.receive.calls.size <= 1
+  claim before Udp.receive { last Udp.receive_now returned :empty }
+  claim every size: Int, sender: net.Peer {
+    (result == :ok(size, sender))
+      == if Udp.receive called {
+        last Udp.receive(_, received, _) returned :ok(size, sender) and into == received
+      } else {
+        last Udp.receive_now(_, received, _) returned :ok(size, sender) and into == received
+      }
+  }
+
+  claim if Udp.receive_now returned :closed { result is :closed }
+
+  // The time is from before the socket was found empty, since a hold-up may come in between.
+  claim before Backlog.note_empty(noted, at) {
+    noted == listener
+      and last Clock.monotonic returned at
+      and after Clock.monotonic returned _ { Udp.receive_now returned :empty }
+  }
+
+  if tasks.is_canceled() { return :canceled }
+
+  now = Clock.monotonic()
+  match Udp.receive_now(socket, edit into, protocol.max_datagram_size) {
+    :ok(size, sender) => {
+      _ = tasks.sleep(0s)  // Nothing has waited yet, so a flood could hold up the other tasks.
+      :ok(size, sender)
+    }
+    :refused => :refused
+    :closed => :closed
+    :empty => {
+      Backlog.note_empty(listener, now)
+      tasks.limit_waits(interval, () => Udp.receive(socket, edit into, protocol.max_datagram_size))
+    }
   }
 }

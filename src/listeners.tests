@@ -2,6 +2,15 @@
 import fake_net
 import sim
 
+const settings = Settings {
+  beams: 1,
+  a2_window: 1s,
+  b1_window: 1s,
+  b2_window: 1s,
+  max_muting: 3s,
+  max_stall: 200ms,
+}
+
 // A socket that can't send replies. `:timed_out` stands for a send buffer that stays full.
 data UnsentReplies { result: Udp.reply }
 
@@ -45,6 +54,7 @@ test "each reply that can't be sent holds up a beam break for at most a millisec
   }
 
   with Udp = UnsentReplies { result } {
-    expect tasks.cancel_when(time_to_first_report, () => serve(:sensors, socket)) == delay * 3
+    expect tasks.cancel_when(time_to_first_report, () => serve(:sensors, socket, settings))
+      == delay * 3
   }
 }

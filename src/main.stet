@@ -6,6 +6,7 @@ import net
 import serving
 import tasks
 import server/mailbox
+import ./backlog { Backlog }
 import ./curtain { Settings, TimeLimit }
 import ./journal
 import ./listeners
@@ -16,6 +17,7 @@ import ./supervisor { Requests }
 claim never uses Udp except [net.listen_udp, listeners.serve]
 claim never uses mailbox.call except [listeners.serve]
 claim never uses Requests.reply except [supervisor.run]
+claim never uses Backlog.note_empty except [listeners.receive]
 
 // Lets pallets through a light curtain, and trips the line for anything else.
 data Options is cli.Cli {
@@ -76,8 +78,8 @@ fn serve(
     () => supervisor.run(settings, began),
     () => {
       tasks.cancel_when(
-        () => listeners.serve(:sensors, sensor_socket),
-        () => listeners.serve(:panel, panel_socket),
+        () => listeners.serve(:sensors, sensor_socket, settings),
+        () => listeners.serve(:panel, panel_socket, settings),
       )
     },
   )

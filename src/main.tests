@@ -350,7 +350,12 @@ data FaultyUdp {}
 
 FaultyUdp is Udp {
   forward listen, connect, connect_public, close
-  forward write, write_all, send, send_public, receive_now, reply, reply_all
+  forward write, write_all, send, send_public, reply, reply_all
+
+  // This leaves every datagram to `receive`.
+  fn receive_now(self, _socket: net.Socket, edit _into: List<u8>, _max: Int) -> Udp.receive_now {
+    :empty
+  }
 
   fn receive(self, socket: net.Socket, edit into: List<u8>, max_bytes: Int) -> Udp.receive {
     received = Udp.receive(socket, edit into, max_bytes)

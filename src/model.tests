@@ -93,7 +93,7 @@ fn Both.new() -> Both {
     _ = curtain.report(sensor, Reading { number: 1, level: :clear })
   }
 
-  _ = curtain.reset(1)
+  _ = curtain.reset(1, curtain.now)
   Both { curtain, model: Model { is_tripped: false } }
 }
 
@@ -106,7 +106,7 @@ fn Both.run(edit self, step: Step) {
     }
     :reset(offset) => {
       number = @model.resets + offset
-      _ = @curtain.reset(number)
+      _ = @curtain.reset(number, @curtain.now)
       @model.reset(number)
     }
     :wait(seconds) => {

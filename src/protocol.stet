@@ -4,6 +4,9 @@ import ./sensors { Level, Reading, Sensor, SequenceNumber }
 
 pub const max_datagram_size = 512
 
+// The panel has a port of its own, so that a firewall can keep resets from the sensors' network.
+pub type Listener = sensors | panel
+
 pub type Request =
   | report(Sensor, Reading)
   | reset(SequenceNumber)

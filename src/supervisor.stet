@@ -1,6 +1,7 @@
 // The one task that owns the curtain's state. The listeners call it through a mailbox.
 import tasks
 import server/mailbox
+import ./backlog { Backlog }
 import ./curtain { Curtain, Outcome, Phase, Settings }
 import ./journal
 import ./protocol { Answer, Request }
@@ -110,7 +111,7 @@ fn apply(edit state: Curtain, request: Request) -> Outcome {
   claim match request {
     :report(sensor, reading) =>
       last Curtain.report(left, sensor, reading) returned result and identical(state, left)
-    :reset(number) => last Curtain.reset(left, number) returned result and identical(state, left)
+    :reset(number) => last Curtain.reset(left, number, _) returned result and identical(state, left)
     :status(_) => result is :accepted and identical(state, old state)
   }
 
@@ -118,13 +119,15 @@ fn apply(edit state: Curtain, request: Request) -> Outcome {
     identical(given, old state) and request == :report(sensor, reading)
   }
 
-  claim before Curtain.reset(given, number) {
-    identical(given, old state) and request == :reset(number)
+  claim before Curtain.reset(given, number, heard_until) {
+    identical(given, old state)
+      and request == :reset(number)
+      and last Backlog.heard_until returned heard_until
   }
 
   match request {
     :report(sensor, reading) => state.report(sensor, reading)
-    :reset(number) => state.reset(number)
+    :reset(number) => state.reset(number, Backlog.heard_until())
     :status(_) => :accepted
   }
 }

@@ -223,8 +223,8 @@ fn simulate_over_udp(clients: fn()) {
   panel_socket = net.listen_udp("127.0.0.1", panel_port)
   simulate(() => supervise(() => tasks.cancel_when(clients, () => {
     _ = tasks.all(
-      () => listeners.serve(:sensors, sensor_socket),
-      () => listeners.serve(:panel, panel_socket),
+      () => listeners.serve(:sensors, sensor_socket, settings),
+      () => listeners.serve(:panel, panel_socket, settings),
     )
   })))
 }
