@@ -606,3 +606,22 @@ test "nothing that waited starts muting or clears a trip, and the line can then 
     expect send("sensors", "status 1") == "status 1 ok guarding"
   })
 }
+
+test "someone who follows a pallet through the curtain trips the line" {
+  with_server(() => {
+    start_line()
+    since = checkpoint()
+    mute()
+    for report in ["beam1 2 broken", "A1 3 clear", "A2 3 clear", "beam1 3 clear"] {
+      expect send("sensors", report).ends_with(" ok muted")
+    }
+
+    wait(1s)
+    expect send("sensors", "beam1 4 broken") == "beam1 4 ok tripped followed"
+    expect logged(since) == [
+      "muting started",
+      "muting ended result:tripped duration_ms:{first_gap(since).ms()}",
+      "tripped cause:followed sensor:beam1",
+    ]
+  })
+}
