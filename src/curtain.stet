@@ -13,6 +13,7 @@ pub data Settings {
   b2_window: TimeLimit,
   max_muting: TimeLimit,
   max_stall: TimeLimit,
+  max_gap: TimeLimit,
 }
 
 // How often to look for a hold-up. One of half the limit then leaves a quarter for a late timer.
@@ -27,6 +28,7 @@ pub type Cause =
   | cleared_early(Lamp)   // It cleared before B2 broke, so what broke it is shorter than a pallet.
   | window_expired(Lamp)  // It didn't break in time.
   | muting_timeout
+  | followed(Sensor)  // It broke during muting, after the pallet had left the curtain.
   | missed_event(Sensor)  // It skipped a sequence number.
   | stalled               // The supervisor was held up, so it can't tell when things happened.
 
@@ -61,6 +63,9 @@ pub type Curtain {
   readings: Map<Sensor, Reading> = Map(),
   last_reset: SequenceNumber? = none,
   stall_end: MonotonicTime? = none,  // When the latest hold-up of more than `max_stall` ended.
+
+  // While it's muted, when a broken beam last cleared in this cycle.
+  last_clearing: MonotonicTime? = none,
 
   // Every time that a lamp has changed its level. It's only for the claims, and isn't stored.
   lamp_changes: ProofOnly<List<LampChange>> = proof_only([]),
@@ -118,7 +123,7 @@ pub type Curtain {
 
   // Only a report changes a reading, and only the clock moves the time.
   claim every method except [report] {
-    identical(@readings, old @readings) and @lamp_changes == old @lamp_changes
+    identical(@readings, old @readings) and @lamp_changes == old @lamp_changes and @last_clearing == old @last_clearing
   }
   claim every method except [advance] { @now == old @now }
 
@@ -191,6 +196,10 @@ spec fn Curtain.is_fault(self, cause: Cause, sensor: Sensor, reading: Reading) -
     :beam_broken(:lamp(_)) => false
     :beam_broken(beam) if is_muted => clears and is_only_lamp and @is_broken(beam)
     :beam_broken(beam) => sensor == beam and breaks
+    :followed(beam) => sensor == beam and beam is :beam(_) and breaks and is_muted
+      and (every other, last in @readings { other is :lamp(_) or last.level is :clear })
+      and @last_clearing is some(cleared)
+      and @now - cleared > @settings.max_gap
     :out_of_order(lamp) => sensor == :lamp(lamp) and breaks and (is_muted or not @is_next(lamp))
     :cleared_early(lamp) => sensor == :lamp(lamp) and clears and not is_muted
     :missed_event(skipper) =>
@@ -317,6 +326,17 @@ pub fn Curtain.report(edit self, sensor: Sensor, reading: Reading) -> Outcome {
   // A beam break while the curtain isn't muted always trips.
   claim if result is :accepted and sensor is :beam(_) and reading.level is :broken {
     old @phase is :muted(_) or @phase is :tripped(_)
+  }
+
+  // A cycle starts with no clearing, and neither a lamp nor a repeated level makes one.
+  claim if result is :accepted and @phase is :muted(_) {
+    if old @phase is not :muted(_) {
+      @last_clearing is none
+    } else if sensor is :beam(_) and (old self).is_broken(sensor) and reading.level is :clear {
+      @last_clearing == @now
+    } else {
+      @last_clearing == old @last_clearing
+    }
   }
 
   // A lost or overtaken report can't hide a person.

@@ -8,6 +8,7 @@ const settings = Settings {
   b2_window: 3s,
   max_muting: 10s,
   max_stall: 20s,
+  max_gap: 2s,
 }
 
 fn sensor_named(label: Str) -> Sensor { Sensor.from_label(label) else panic("no such sensor") }

@@ -1,5 +1,6 @@
 // Proves that a good pallet gets through, from its first break to its last clearing. Rules that
-// tripped the line for everything would be safe, but useless. The server never runs this.
+// tripped the line for everything would be safe, but useless. It also proves that whatever follows
+// the pallet doesn't get through. The server never runs this.
 part of curtain
 
 pub type Pause = Duration where it >= 0s
@@ -14,6 +15,7 @@ pub type Passage =
   | passed       // It was muted from B2's break to the last clearing, and the curtain guards again.
   | still_muted  // The steps ended with the pallet at the lamps.
   | bad_pallet   // It was too slow, broke a lamp again, or left something in the curtain.
+  | followed  // A beam broke after it had left the curtain, and that tripped the line.
   | mishandled
 
 pub fn pass_pallet(take curtain: Curtain, pallet: Pallet) -> Passage {
@@ -34,11 +36,14 @@ pub fn pass_pallet(take curtain: Curtain, pallet: Pallet) -> Passage {
 
   // What's really there is tracked apart from the curtain's own readings.
   var broken = Set.of<Sensor>([:lamp(:a1), :lamp(:a2), :lamp(:b1), :lamp(:b2)]), elapsed = 0s
+  var gap_start: MonotonicTime? = none
   for step in pallet.steps {
     invariant curtain.settings == settings
     invariant curtain.phase is :muted(since) and curtain.now - since <= elapsed
     invariant every sensor: Sensor { broken.has(sensor) == curtain.is_broken(sensor) }
+    invariant gap_start == if has_beam(broken) { none } else { curtain.last_clearing }
 
+    had_beam = has_beam(broken)
     elapsed += step.pause
     if elapsed >= settings.max_muting { return :bad_pallet }
     if step.level is :clear {
@@ -49,6 +54,16 @@ pub fn pass_pallet(take curtain: Curtain, pallet: Pallet) -> Passage {
 
     see(edit curtain, step.pause, step.sensor, step.level)
     prove every sensor: Sensor { broken.has(sensor) == curtain.is_broken(sensor) }
+    if has_beam(broken) {
+      if gap_start is some(start) and curtain.now - start > settings.max_gap {
+        return if curtain.phase == :tripped(:followed(step.sensor)) { :followed } else { :mishandled }
+      }
+
+      gap_start = none
+    } else if had_beam {
+      gap_start = curtain.now
+    }
+
     if broken.is_empty() {
       return if curtain.phase is :guarding { :passed } else { :mishandled }
     }
@@ -59,6 +74,8 @@ pub fn pass_pallet(take curtain: Curtain, pallet: Pallet) -> Passage {
 
   :still_muted
 }
+
+fn has_beam(sensors: Set<Sensor>) -> Bool { sensors.any(sensor => sensor is :beam(_)) }
 
 // After the pause, the sensor reports the level under its next number.
 fn see(edit curtain: Curtain, pause: Pause, sensor: Sensor, level: Level) {

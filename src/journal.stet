@@ -68,7 +68,7 @@ fn record_trip(cause: Cause) {
 
 fn sensor_at_fault(cause: Cause) -> Sensor? {
   match cause {
-    :beam_broken(sensor) | :missed_event(sensor) => sensor
+    :beam_broken(sensor) | :followed(sensor) | :missed_event(sensor) => sensor
     :out_of_order(lamp) | :cleared_early(lamp) | :window_expired(lamp) => :lamp(lamp)
     :startup | :shutdown | :muting_timeout | :stalled => none
   }

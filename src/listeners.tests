@@ -9,6 +9,7 @@ const settings = Settings {
   b2_window: 1s,
   max_muting: 3s,
   max_stall: 200ms,
+  max_gap: 300ms,
 }
 
 // A socket that can't send replies. `:timed_out` stands for a send buffer that stays full.

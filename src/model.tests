@@ -10,6 +10,7 @@ const all_sensors: [Sensor] = [:lamp(:a1), :lamp(:a2), :lamp(:b1), :lamp(:b2), :
 const windows: [Int] = [2, 3, 4]
 const max_muting = 6
 const max_stall = 8
+const max_gap = 1
 
 type Model {
   now: Int = 0,
@@ -18,7 +19,9 @@ type Model {
   numbers: [Int; 6] = [1; 6],
   resets: Int = 1,
   refuses_until: Int = -1,
-  break_times: List<Int> = [],  // of the lamps that this pallet has broken
+  break_times: List<Int> = [],    // of the lamps that this pallet has broken
+  has_broken_beam: Bool = false,  // in this cycle
+  gap: Int = 0,                   // how long every beam has been clear since then
 }
 
 fn Model.is_muted(self) -> Bool { not @is_tripped and @break_times.size == 4 }
@@ -30,6 +33,8 @@ fn Model.wait(edit self, seconds: Int) {
     @is_tripped = true
     @refuses_until = @now + max_stall
   }
+
+  if @has_broken_beam and not @is_broken[4..].has(true) { @gap += seconds }
 
   waited = @now - (@break_times.last() else return)
   count = @break_times.size
@@ -50,10 +55,20 @@ fn Model.report(edit self, index: Index, number: Int, is_broken: Bool) {
     }
   }
 
+  if index >= 4 and is_broken {
+    if @gap > max_gap { @is_tripped = true }
+    @has_broken_beam = true
+    @gap = 0
+  }
+
   @numbers[index] = number
   @is_broken[index] = is_broken
   if not @is_broken[..4].has(true) { @break_times.clear() }
   if @is_broken[4..].has(true) and not @is_muted() { @is_tripped = true }
+  if not @is_muted() {
+    @has_broken_beam = false
+    @gap = 0
+  }
 }
 
 fn Model.reset(edit self, number: Int) {
@@ -86,6 +101,7 @@ fn Both.new() -> Both {
     b2_window: 4s,
     max_muting: 6s,
     max_stall: 8s,
+    max_gap: 1s,
   }
 
   var curtain = Curtain.new(settings, Clock.monotonic())
@@ -150,4 +166,13 @@ test "they agree on every five changes of level, from idle and from muted" {
   }
 
   both.run(:reset(1))
+}
+
+test "they agree on every four reports of the beams in a cycle, around the longest gap" {
+  var both = Both.new()
+  both.run(:move_pallet_in(4))
+  for index in 0..4 {
+    if index > 0 { both.run(:wait(each(0..3))) }
+    both.run(:report(each(4, 5), 1, each(Level.all)))
+  }
 }

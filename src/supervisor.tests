@@ -14,6 +14,7 @@ const settings = Settings {
   b2_window: 1s,
   max_muting: 3s,
   max_stall: 2s,
+  max_gap: 1s,
 }
 
 // The line as the log tells it. Muting and tripping are tracked apart, so they could overlap.
