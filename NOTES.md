@@ -3,7 +3,6 @@
 ## Open questions
 
 1. **Where are B1 and B2 mounted?** SPEC.md puts two lamp pairs after the curtain, but starts muting only once all four have broken. A pallet that reaches the curtain before B1 and B2 therefore trips the line. The program keeps the rule as written, which is the safer reading. So a pallet passes only if it breaks B2 before the first beam and leaves the last lamp after the last beam, as with lamps that are aimed diagonally through the curtain. If muting should start at A2, with B1 and B2 confirming it, the rule has to change.
-3. **Should a beam that breaks again during muting trip the line?** SPEC.md says only that a break while not muted trips. So someone who crosses the curtain behind a pallet isn't noticed while it still covers a lamp, unless they break another, and the cycle is logged as `passed`. Muting could end when the beams clear, or when B1 does, but a load with gaps would then trip the line.
 4. **Should a silent sensor trip the line?** SPEC.md gives no heartbeat, so a sensor that dies keeps its last reading, and a dead beam can't stop the line.
 5. **Should a beam break with an old number trip the line?** SPEC.md says that it changes nothing. So a sensor that restarts, or whose counter wraps, goes unheard until it goes on from the highest number, as README.md describes. One that's stuck on a single number goes unheard with no warning. After a stray report with the number 2^63 - 1, which trips the line once, that sensor can't be heard until the supervisor restarts. The alternative is to trip on any ignored break from a sensor that's taken to be clear, though a late copy would then stop the line.
 6. **Should the numbers outlast a restart?** Nothing is saved, so once every sensor has reported clear, a late copy of an old reset clears the `startup` trip. Saving the panel's last number would prevent that.
@@ -24,6 +23,7 @@
 9. The line trips only for a true cause, so a good pallet gets through.
 10. A supervisor that can no longer hear the beams stops answering.
 11. Nothing that waited through a hold-up of more than `--max-stall` starts muting or clears a trip.
+12. Once a pallet has left the curtain, a beam break trips the line, muted or not.
 
 ## Other rules
 
@@ -33,7 +33,8 @@
 - A reset at exactly `--max-stall` after a hold-up's end is still refused.
 - Muting ends when the last lamp clears. The lamps may clear in any order.
 - Only one pallet passes at a time: the next one trips the line if it breaks A1 before the last has cleared every lamp.
-- A lamp that reports its present level under a new number hasn't broken again.
+- A lamp that reports its present level under a new number hasn't broken again, and a beam that does so doesn't start or restart a gap.
+- A report that skips a number trips as `missed_event`, even if it's also a break that would trip the line.
 - A beam above `--beams` needn't report before a reset, but once it does, it counts like any other.
 - A refused reset uses up its number, so the panel has to be pressed again. A reset while the line isn't tripped does nothing else.
 - A trip keeps its first cause, and later faults aren't logged as trips until it's reset.

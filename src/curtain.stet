@@ -28,7 +28,7 @@ pub type Cause =
   | cleared_early(Lamp)   // It cleared before B2 broke, so what broke it is shorter than a pallet.
   | window_expired(Lamp)  // It didn't break in time.
   | muting_timeout
-  | followed(Sensor)  // It broke during muting, after the pallet had left the curtain.
+  | followed(Sensor)      // It broke during muting, after the pallet had left the curtain.
   | missed_event(Sensor)  // It skipped a sequence number.
   | stalled               // The supervisor was held up, so it can't tell when things happened.
 
@@ -100,6 +100,9 @@ pub type Curtain {
     every sensor, reading in @readings { sensor is :lamp(_) or reading.level is :clear }
   }
 
+  // A cycle can't inherit a gap from the one before.
+  claim if @phase is :entering(_, _) { @last_clearing is none }
+
   // The curtain is never left muted with nothing at the lamps.
   claim if @phase is :muted(_) {
     Lamp.all.any(lamp => @readings.get(:lamp(lamp))?.level == :broken)
@@ -123,7 +126,9 @@ pub type Curtain {
 
   // Only a report changes a reading, and only the clock moves the time.
   claim every method except [report] {
-    identical(@readings, old @readings) and @lamp_changes == old @lamp_changes and @last_clearing == old @last_clearing
+    identical(@readings, old @readings)
+      and @lamp_changes == old @lamp_changes
+      and @last_clearing == old @last_clearing
   }
   claim every method except [advance] { @now == old @now }
 
@@ -179,6 +184,15 @@ spec fn Curtain.is_all_clear(self) -> Bool {
 
 spec fn Curtain.is_broken(self, sensor: Sensor) -> Bool { @readings.get(sensor)?.level == :broken }
 
+spec fn Curtain.are_beams_clear(self) -> Bool {
+  every sensor, reading in @readings { sensor is :lamp(_) or reading.level is :clear }
+}
+
+// When the clearing came that left no beam broken in this cycle, if none has broken since.
+spec fn Curtain.gap_start(self) -> MonotonicTime? {
+  if @are_beams_clear() { @last_clearing } else { none }
+}
+
 // The lamps before this one are broken, and the rest aren't.
 spec fn Curtain.is_next(self, lamp: Lamp) -> Bool {
   Lamp.all.all(other => @is_broken(:lamp(other)) == (Int(other) < Int(lamp)))
@@ -196,10 +210,12 @@ spec fn Curtain.is_fault(self, cause: Cause, sensor: Sensor, reading: Reading) -
     :beam_broken(:lamp(_)) => false
     :beam_broken(beam) if is_muted => clears and is_only_lamp and @is_broken(beam)
     :beam_broken(beam) => sensor == beam and breaks
-    :followed(beam) => sensor == beam and beam is :beam(_) and breaks and is_muted
-      and (every other, last in @readings { other is :lamp(_) or last.level is :clear })
-      and @last_clearing is some(cleared)
-      and @now - cleared > @settings.max_gap
+    :followed(beam) => sensor == beam
+      and beam is :beam(_)
+      and breaks
+      and is_muted
+      and @gap_start() is some(start)
+      and @now - start > @settings.max_gap
     :out_of_order(lamp) => sensor == :lamp(lamp) and breaks and (is_muted or not @is_next(lamp))
     :cleared_early(lamp) => sensor == :lamp(lamp) and clears and not is_muted
     :missed_event(skipper) =>
@@ -361,6 +377,12 @@ pub fn Curtain.report(edit self, sensor: Sensor, reading: Reading) -> Outcome {
       proof_only(@lamp_changes + [LampChange { lamp, level: reading.level, at: @now }])
   }
 
+  if @phase is not :muted(_) {
+    @last_clearing = none
+  } else if sensor is :beam(_) and previous?.level == :broken and reading.level is :clear {
+    @last_clearing = @now
+  }
+
   @readings[sensor] = reading
   :accepted
 }
@@ -425,6 +447,7 @@ fn Curtain.phase_after(self, sensor: Sensor, reading: Reading, previous: Reading
   match sensor {
     :beam(_) if reading.level is :broken and @phase is not :muted(_) =>
       :tripped(:beam_broken(sensor))
+    :beam(_) if reading.level is :broken and @has_pallet_left() => :tripped(:followed(sensor))
     :beam(_) => @phase
     :lamp(_) if previous?.level == reading.level => @phase
     :lamp(lamp) if reading.level is :broken => @phase_after_break(lamp)
@@ -446,12 +469,22 @@ fn Curtain.phase_after_break(self, lamp: Lamp) -> Phase {
 fn Curtain.phase_after_clearing(self, lamp: Lamp) -> Phase {
   if @phase is not :muted(_) { return :tripped(:cleared_early(lamp)) }
   if Lamp.all.any(other => other != lamp and @level(:lamp(other)) == :broken) { return @phase }
-
-  for sensor, reading in @readings {
-    if sensor is :beam(_) and reading.level is :broken { return :tripped(:beam_broken(sensor)) }
-  }
+  if @broken_beam() is some(beam) { return :tripped(:beam_broken(beam)) }
 
   :guarding
+}
+
+// If no beam is broken, the latest clearing is the one that began the gap.
+fn Curtain.has_pallet_left(self) -> Bool {
+  @last_clearing is some(cleared) and @now - cleared > @settings.max_gap and @broken_beam() is none
+}
+
+fn Curtain.broken_beam(self) -> Sensor? {
+  for sensor, reading in @readings {
+    if sensor is :beam(_) and reading.level is :broken { return sensor }
+  }
+
+  none
 }
 
 // Returns none if the sensor has never reported.

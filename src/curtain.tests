@@ -257,3 +257,58 @@ test "a reset is refused until all that waited through a hold-up has been handle
   expect curtain.reset(2, stall_end - 1us) == :refused(:stall)
   expect curtain.reset(3, stall_end) == :accepted
 }
+
+test "each gap may last up to and including the limit's last microsecond" {
+  var curtain = muted()
+  curtain.wait(3s)  // No gap runs before the first break.
+  for beam in ["beam1", "beam2", "beam3"] {
+    curtain.set(beam, :broken)
+    curtain.set(beam, :clear)
+    curtain.wait(2s)
+
+    var late = copy curtain
+    late.wait(1us)
+    expect late.phase is :muted(_)
+
+    late.set("beam2", :broken)
+    expect late.phase == :tripped(:followed(:beam(2)))
+  }
+
+  expect curtain.phase is :muted(_)
+}
+
+test "a lamp, a repeated level or a new beam's first report neither starts nor restarts a gap" {
+  labels = each("A1", "beam1", "beam2", "beam3")
+  has_broken = each(false, true)
+  var curtain = muted()
+  if has_broken { curtain.set("beam1", :broken) }
+  curtain.set("beam1", :clear)
+  curtain.wait(if has_broken { 2s } else { 0s })
+  curtain.set(labels, :clear)
+  curtain.wait(if has_broken { 1s } else { 3s })
+  curtain.set("beam1", :broken)
+  expect curtain.phase.name == if has_broken { "tripped" } else { "muted" }
+}
+
+test "a cycle doesn't inherit a gap, however the one before ended" {
+  var curtain = muted()
+  curtain.set("beam1", :broken)
+  curtain.set("beam1", :clear)
+  curtain.wait(each(3s, 10s))
+  curtain.set("A1 A2 B1 B2", :clear)
+  expect curtain.press(2) == :accepted
+
+  curtain.set("A1 A2 B1 B2 beam1", :broken)
+  expect curtain.phase is :muted(_)
+}
+
+test "the proof about good pallets covers the longest gap, and a follower just after it" {
+  (lateness, passage) = each((0s, Passage.still_muted), (1us, Passage.followed))
+  steps: List<Step> = [
+    Step { pause: 0s, sensor: :beam(1), level: :broken },
+    Step { pause: 3s, sensor: :beam(1), level: :clear },
+    Step { pause: 2s + lateness, sensor: :beam(2), level: :broken },
+  ]
+
+  expect pass_pallet(running(), Pallet { a1: 0s, a2: 0s, b1: 0s, b2: 0s, steps }) == passage
+}

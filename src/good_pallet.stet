@@ -1,6 +1,6 @@
 // Proves that a good pallet gets through, from its first break to its last clearing. Rules that
-// tripped the line for everything would be safe, but useless. It also proves that whatever follows
-// the pallet doesn't get through. The server never runs this.
+// tripped the line for everything would be safe, but useless. It also proves that a break after
+// too long a gap trips the line. The server never runs this.
 part of curtain
 
 pub type Pause = Duration where it >= 0s
@@ -15,7 +15,7 @@ pub type Passage =
   | passed       // It was muted from B2's break to the last clearing, and the curtain guards again.
   | still_muted  // The steps ended with the pallet at the lamps.
   | bad_pallet   // It was too slow, broke a lamp again, or left something in the curtain.
-  | followed  // A beam broke after it had left the curtain, and that tripped the line.
+  | followed     // A beam broke after it had left the curtain, and that tripped the line.
   | mishandled
 
 pub fn pass_pallet(take curtain: Curtain, pallet: Pallet) -> Passage {
@@ -32,6 +32,7 @@ pub fn pass_pallet(take curtain: Curtain, pallet: Pallet) -> Passage {
   see(edit curtain, pallet.a2, :lamp(:a2), :broken)
   see(edit curtain, pallet.b1, :lamp(:b1), :broken)
   see(edit curtain, pallet.b2, :lamp(:b2), :broken)
+  prove curtain.phase == :muted(curtain.now) and curtain.last_clearing is none
   if curtain.phase is not :muted(_) { return :mishandled }
 
   // What's really there is tracked apart from the curtain's own readings.
@@ -41,9 +42,10 @@ pub fn pass_pallet(take curtain: Curtain, pallet: Pallet) -> Passage {
     invariant curtain.settings == settings
     invariant curtain.phase is :muted(since) and curtain.now - since <= elapsed
     invariant every sensor: Sensor { broken.has(sensor) == curtain.is_broken(sensor) }
-    invariant gap_start == if has_beam(broken) { none } else { curtain.last_clearing }
+    invariant gap_start == curtain.gap_start()
 
     had_beam = has_beam(broken)
+    prove had_beam == not curtain.are_beams_clear()
     elapsed += step.pause
     if elapsed >= settings.max_muting { return :bad_pallet }
     if step.level is :clear {
@@ -54,9 +56,14 @@ pub fn pass_pallet(take curtain: Curtain, pallet: Pallet) -> Passage {
 
     see(edit curtain, step.pause, step.sensor, step.level)
     prove every sensor: Sensor { broken.has(sensor) == curtain.is_broken(sensor) }
+    prove has_beam(broken) == not curtain.are_beams_clear()
     if has_beam(broken) {
       if gap_start is some(start) and curtain.now - start > settings.max_gap {
-        return if curtain.phase == :tripped(:followed(step.sensor)) { :followed } else { :mishandled }
+        return if curtain.phase == :tripped(:followed(step.sensor)) {
+          :followed
+        } else {
+          :mishandled
+        }
       }
 
       gap_start = none
@@ -84,12 +91,41 @@ fn see(edit curtain: Curtain, pause: Pause, sensor: Sensor, level: Level) {
       == if other == sensor { level is :broken } else { (old curtain).is_broken(other) }
   }
 
-  // So it stays muted, short of the maximum, while a lamp is left and none breaks again.
+  claim curtain.now == (old curtain).now + pause
+
+  // A lamp that breaks in turn and in time is a step toward muting.
+  claim if level is :broken {
+    match ((old curtain).phase, sensor) {
+      (:guarding, :lamp(:a1)) =>
+        curtain.phase == :entering(:a2, curtain.now + curtain.settings.a2_window)
+      (:entering(:a2, deadline), :lamp(:a2)) if curtain.now <= deadline =>
+        curtain.phase == :entering(:b1, curtain.now + curtain.settings.b1_window)
+      (:entering(:b1, deadline), :lamp(:b1)) if curtain.now <= deadline =>
+        curtain.phase == :entering(:b2, curtain.now + curtain.settings.b2_window)
+      (:entering(:b2, deadline), :lamp(:b2)) if curtain.now <= deadline =>
+        curtain.phase == :muted(curtain.now) and curtain.last_clearing is none
+      else => true
+    }
+  }
+
+  // So it stays muted, short of the maximum, while a lamp is left and none breaks again, unless a
+  // beam breaks after too long a gap.
   claim if (old curtain).phase is :muted(since)
       and curtain.now - since < curtain.settings.max_muting
       and (sensor is :beam(_) or level is :clear or (old curtain).is_broken(sensor)) {
-    if Lamp.all.any(lamp => curtain.is_broken(:lamp(lamp))) {
+    if sensor is :beam(_)
+        and level is :broken
+        and (old curtain).gap_start() is some(start)
+        and curtain.now - start > curtain.settings.max_gap {
+      curtain.phase == :tripped(:followed(sensor))
+    } else if Lamp.all.any(lamp => curtain.is_broken(:lamp(lamp))) {
       curtain.phase == :muted(since)
+        and curtain.last_clearing
+          == if sensor is :beam(_) and level is :clear and (old curtain).is_broken(sensor) {
+            some(curtain.now)
+          } else {
+            (old curtain).last_clearing
+          }
     } else {
       curtain.phase is :guarding
         or (curtain.phase is :tripped(:beam_broken(beam)) and curtain.is_broken(beam))
@@ -124,5 +160,6 @@ spec fn is_only_later(curtain: Curtain, earlier: Curtain) -> Bool {
 
   curtain.settings == earlier.settings
     and identical(curtain.readings, earlier.readings)
+    and curtain.last_clearing == earlier.last_clearing
     and if is_in_time { curtain.phase == earlier.phase }
 }

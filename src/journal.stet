@@ -16,6 +16,7 @@ pub fn record_start(state: Curtain) {
       ("b2_window", "{settings.b2_window}"),
       ("max_muting", "{settings.max_muting}"),
       ("max_stall", "{settings.max_stall}"),
+      ("max_gap", "{settings.max_gap}"),
     ],
     [("beams", settings.beams)],
   )

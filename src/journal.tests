@@ -13,7 +13,8 @@ with Log = SavedLog {}
 
 test "a trip gets one line, with its cause and the sensor at fault" (cause: Cause) {
   ending = match cause {
-    :beam_broken(sensor) | :followed(sensor) | :missed_event(sensor) => `,"sensor":"` + sensor.label() + `"}`
+    :beam_broken(sensor) | :followed(sensor) | :missed_event(sensor) =>
+      `,"sensor":"` + sensor.label() + `"}`
     :out_of_order(lamp) | :cleared_early(lamp) | :window_expired(lamp) =>
       `,"sensor":"` + lamp.label + `"}`
     :startup | :shutdown | :muting_timeout | :stalled => "}"

@@ -29,7 +29,7 @@ data Options is cli.Cli {
   b2_window: TimeLimit,          // the longest time from B1's break to B2's
   max_muting: TimeLimit,         // the longest that the curtain may stay muted
   max_stall: TimeLimit = 200ms,  // the longest that the supervisor may be held up
-  max_gap: TimeLimit = 300ms,  // the longest that one load may leave every beam clear
+  max_gap: TimeLimit = 300ms,    // the longest that one load may leave every beam clear
 }
 
 fn Options.settings(self) -> Settings {

@@ -272,7 +272,7 @@ test "the log has the settings, the first trip and each reset" {
     _ = send("panel", "reset 0")
     start_line()
     expect logged(since) == [
-      "started a2_window:1s b1_window:2s b2_window:3s max_muting:10s max_stall:200ms beams:2",
+      "started a2_window:1s b1_window:2s b2_window:3s max_muting:10s max_stall:200ms max_gap:300ms beams:2",
       "tripped cause:startup",
       "reset refused sensor:A1",
       "reset",
@@ -623,5 +623,19 @@ test "someone who follows a pallet through the curtain trips the line" {
       "muting ended result:tripped duration_ms:{first_gap(since).ms()}",
       "tripped cause:followed sensor:beam1",
     ]
+  })
+}
+
+test "--max-gap sets the longest gap" {
+  (gap, state) = each((1.9s, "muted"), (2.1s, "tripped followed"))
+  with_server(() => {
+    kill()
+    start("{flags} --max-gap 2s".words().map(word => "{word}"))
+    start_line()
+    mute()
+    for report in ["beam1 2 broken", "beam1 3 clear"] { _ = send("sensors", report) }
+
+    wait(gap)
+    expect send("sensors", "beam2 2 broken") == "beam2 2 ok {state}"
   })
 }
