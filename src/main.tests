@@ -115,6 +115,18 @@ test "a setting that's missing or out of range stops the start" {
   })
 }
 
+test "--max-stall and --max-gap refuse what a window does, in the same words" {
+  option = each("--max-stall", "--max-gap")
+  value = each("0s", "-1s", "soon")
+  scenarios.run(main, autostart: false, () => {
+    good = flags.words().list().join(" ")
+    window = run_command(good.replace("--a2-window 1s", "--a2-window {value}"))
+    refused = run_command("{good} {option} {value}")
+    expect refused.exit_code == 2 and refused.stderr.contains(option)
+    expect refused.stderr == window.stderr.replace("--a2-window", option)
+  })
+}
+
 test "a reset waits for as many beams as --beams gives" {
   beams = each(1, 3)
   with_server(() => {
@@ -637,5 +649,115 @@ test "--max-gap sets the longest gap" {
 
     wait(gap)
     expect send("sensors", "beam2 2 broken") == "beam2 2 ok {state}"
+  })
+}
+
+// Sends each of the datagrams once the last has been answered, and expects this of every reply.
+fn Device.expect_replies(self, datagrams: Str, outcome: Str) {
+  for datagram in datagrams.split_text(", ") {
+    @post(datagram)
+    expect @reply() == "{datagram.words().list()[..2].join(" ")} {outcome}"
+  }
+}
+
+fn Device.enter(self, number: Int) {
+  for lamp in lamps {
+    @expect_replies("{lamp} {number} broken", if lamp == "B2" { "ok muted" } else { "ok guarding" })
+  }
+}
+
+const readme_flags = """
+  --sensors 127.0.0.1:8090 --panel 127.0.0.1:8091 --beams 2
+  --a2-window 500ms --b1-window 2s --b2-window 500ms --max-muting 10s
+  """
+
+test "loads with gaps, a follower and hold-ups, one after another on README.md's settings" {
+  with_server(() => {
+    kill()
+    start(readme_flags.words().map(word => "{word}"))
+    start_line()
+    (sensors, panel) = (Device(8090), Device(8091))
+
+    // A quiet line, and a short hold-up.
+    wait(2s)
+    hold_up(50ms, () => {})
+    sensors.expect_replies("status 1", "ok guarding")
+
+    // A load with gaps.
+    var since = checkpoint()
+    sensors.enter(2)
+    for (pause, number) in [(600ms, 2), (200ms, 4), (200ms, 6)] {
+      wait(pause)
+      sensors.expect_replies("beam1 {number} broken, beam1 {number + 1} clear", "ok muted")
+    }
+
+    wait(600ms)
+    sensors.expect_replies("status 2, A1 3 clear, A2 3 clear, B1 3 clear", "ok muted")
+    sensors.expect_replies("B2 3 clear", "ok guarding")
+    expect logged(since)
+      == ["muting started", "muting ended result:passed duration_ms:{first_gap(since).ms()}"]
+
+    // One beam stays broken.
+    since = checkpoint()
+    sensors.enter(4)
+    sensors.expect_replies("beam1 8 broken, beam2 2 broken, beam1 9 clear", "ok muted")
+    wait(600ms)
+    sensors.expect_replies("beam1 10 broken", "ok muted")
+
+    // A follower, in that same cycle.
+    sensors.expect_replies("A1 5 clear, A2 5 clear, beam1 11 clear, beam2 3 clear", "ok muted")
+    wait(200ms)
+    sensors.expect_replies("beam1 12 clear", "ok muted")
+    wait(200ms)
+    sensors.expect_replies("beam2 4 broken", "ok tripped followed")
+    expect logged(since) == [
+      "muting started",
+      "muting ended result:tripped duration_ms:{first_gap(since).ms()}",
+      "tripped cause:followed sensor:beam2",
+    ]
+    sensors.expect_replies("beam2 5 clear, B1 5 clear, B2 5 clear", "ok tripped followed")
+    panel.expect_replies("reset 2", "ok guarding")
+
+    // The lamps break during a hold-up.
+    since = checkpoint()
+    hold_up(4s, () => {
+      for lamp in lamps {
+        sensors.post("{lamp} 6 broken")
+        wait(1s - 1ms)
+      }
+    })
+
+    for lamp in lamps { expect sensors.reply() == "{lamp} 6 ok tripped stalled" }
+
+    expect logged(since) == ["tripped cause:stalled"]
+    wait(500ms)
+    panel.expect_replies("reset 3", "refused tripped stalled")
+    for lamp in lamps {
+      sensors.expect_replies("{lamp} 7 clear", "ok tripped stalled")
+    }
+
+    panel.expect_replies("reset 4", "ok guarding")
+
+    // Reset is pressed during one.
+    sensors.expect_replies("beam1 13 broken", "ok tripped beam_broken")
+    hold_up(1s, () => {
+      for number in 5..=6 { panel.post("reset {number}") }
+
+      sensors.post("beam1 14 clear")
+    })
+
+    for number in 5..=6 {
+      expect panel.reply() == "reset {number} refused tripped beam_broken"
+    }
+
+    wait(500ms)
+    panel.expect_replies("reset 6", "ignored tripped beam_broken")
+    panel.expect_replies("reset 7", "ok guarding")
+
+    // Nothing is sent during one, or after it.
+    since = checkpoint()
+    hold_up(1s, () => {})
+    wait(10ms)
+    expect logged(since) == ["tripped cause:stalled"]
   })
 }

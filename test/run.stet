@@ -5,6 +5,7 @@ import io
 import net
 import settings
 import tasks
+import unix
 
 const beams = 4096  // the most that it takes
 const pallets = 1000
@@ -69,6 +70,32 @@ fn run_line(port: net.Port, panel_port: net.Port) {
   expect_reply(sensors, "status 1", "status 1 ok tripped muting_timeout")
 }
 
+fn signal(server: exec.Child, kind: unix.SignalKind) {
+  if Exec.signal(server, kind, false) is not :done { panic("couldn't signal the server") }
+}
+
+// A real pause, with a reset waiting for it to end.
+fn pause_line(server: exec.Child, port: net.Port, panel_port: net.Port) {
+  (sensors, panel) = (connect(port), connect(panel_port))
+  report_all_beams(port, 3, "clear", "tripped muting_timeout")
+  report_lamps(
+    sensors,
+    2 * pallets + 3,
+    "clear",
+    "tripped muting_timeout",
+    "tripped muting_timeout",
+  )
+  expect_reply(panel, "reset 2", "reset 2 ok guarding")
+
+  signal(server, :stop)
+  _ = tasks.sleep(3s)
+  send(connect(panel_port), "reset 3")
+  signal(server, :cont)
+  expect_reply(panel, "reset 3", "reset 3 ignored tripped stalled")
+  _ = tasks.sleep(3s)
+  expect_reply(panel, "reset 4", "reset 4 ok guarding")
+}
+
 fn main() {
   program = Env.get("PROGRAM") else panic("PROGRAM isn't set")
   port = settings.port("PORT") else panic("PORT isn't set")
@@ -84,9 +111,11 @@ fn main() {
   if Exec.stream(server, :output)?.next() is none { panic("the server didn't start") }
 
   run_line(port, panel_port)
+  pause_line(server, port, panel_port)
   if exec.stop(server, :term, 10s) is not :exited(0) { panic("the server didn't stop cleanly") }
 
   log = io.read("log").utf8_lossy()
   if log.count(`"result":"passed"`) != pallets { panic("the log lacks some muting cycles") }
   if log.count(`"cause":"muting_timeout"`) != 1 { panic("the log lacks the trip") }
+  if log.count(`"cause":"stalled"`) != 1 { panic("the log lacks the hold-up") }
 }
