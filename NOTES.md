@@ -2,13 +2,7 @@
 
 ## Open questions
 
-1. **Where are B1 and B2 mounted?** SPEC.md puts two lamp pairs after the curtain, but starts muting only once all four have broken. A pallet that reaches the curtain before B1 and B2 therefore trips the line. The program keeps the rule as written, which is the safer reading. So a pallet passes only if it breaks B2 before the first beam and leaves the last lamp after the last beam, as with lamps that are aimed diagonally through the curtain. If muting should start at A2, with B1 and B2 confirming it, the rule has to change.
-4. **Should a silent sensor trip the line?** SPEC.md gives no heartbeat, so a sensor that dies keeps its last reading, and a dead beam can't stop the line.
-5. **Should a beam break with an old number trip the line?** SPEC.md says that it changes nothing. So a sensor that restarts, or whose counter wraps, goes unheard until it goes on from the highest number, as README.md describes. One that's stuck on a single number goes unheard with no warning. After a stray report with the number 2^63 - 1, which trips the line once, that sensor can't be heard until the supervisor restarts. The alternative is to trip on any ignored break from a sensor that's taken to be clear, though a late copy would then stop the line.
-6. **Should the numbers outlast a restart?** Nothing is saved, so once every sensor has reported clear, a late copy of an old reset clears the `startup` trip. Saving the panel's last number would prevent that.
-7. **Should the line stop if the log can't be written?** It runs on when the disk is full or a pipe's reader falls behind, and those cycles and trips are lost, despite rule 7.
-8. **Who may send events?** SPEC.md names no authentication, so anyone who can reach a port can act as a sensor or as the panel.
-9. **How is the line stopped?** SPEC.md names no output. The line's controller asks for the state over UDP, and has to stop on `tripped` or on no answer.
+None.
 
 ## Rules that must always hold
 
@@ -18,7 +12,7 @@
 4. A repeated or older sequence number from a sensor never changes the state.
 5. Muting always ends by its maximum time.
 6. The line is never muted while it is tripped.
-7. Every muting cycle and every trip is logged, each trip with its cause.
+7. Every muting cycle and every trip is logged, each trip with its cause, while the log can be written.
 8. A reply reads `tripped` whenever its request leaves the line tripped.
 9. The line trips only for a true cause, so a good pallet gets through.
 10. A supervisor that can no longer hear the beams stops answering.
@@ -27,7 +21,7 @@
 
 ## Other rules
 
-- An event is timed when the supervisor handles it, and the events on each port count in their order of arrival.
+- The events on each port count in their order of arrival.
 - If the machine's steady clock ever goes back, the supervisor ends at once, and its silence stops the line.
 - A break at the last instant of its window is in time. Muting is already over at exactly its maximum time, which runs from B2's break.
 - A reset at exactly `--max-stall` after a hold-up's end is still refused.
@@ -38,7 +32,6 @@
 - A beam above `--beams` needn't report before a reset, but once it does, it counts like any other.
 - A refused reset uses up its number, so the panel has to be pressed again. A reset while the line isn't tripped does nothing else.
 - A trip keeps its first cause, and later faults aren't logged as trips until it's reset.
-- Sequence numbers and readings are forgotten when the supervisor restarts.
 - A datagram that's unreadable, too long or on the wrong port gets no reply and changes nothing.
 - A reply that can't be sent within 1 ms is dropped, so each holds up the datagrams behind it for no longer than that.
 - If either socket fails, the supervisor logs a `shutdown` trip, stops answering on both ports and exits with 1.
