@@ -127,7 +127,10 @@ fn receive(
   // What a socket gives is passed on as it came, and no datagram is passed over.
   claim before Udp.receive_now(_, given, _) { given == old into }
   claim Udp.receive_now.calls.size <= 1 and Udp.receive.calls.size <= 1
-  claim before Udp.receive { last Udp.receive_now returned :empty }
+  claim before Udp.receive(_, given, _) {
+    last Udp.receive_now(_, left, _) returned :empty and given == left
+  }
+
   claim every size: Int, sender: net.Peer {
     (result == :ok(size, sender))
       == if Udp.receive called {
