@@ -149,6 +149,20 @@ test "the line trips as soon as a window is over, even if nothing arrives" {
   })
 }
 
+test "a hold-up before the supervisor's first step keeps a reset from clearing the startup trip" {
+  sim.set_max_delay(0s)
+  began = Clock.monotonic()
+  _ = tasks.sleep(1m)
+  tasks.cancel_when(
+    () => {
+      for label in ["A1", "A2", "B1", "B2", "beam1"] { _ = report(label, 1, :clear) }
+
+      expect mailbox.call(Requests, :reset(1)).outcome == :refused(:stall)
+    },
+    () => run(settings, began),
+  )
+}
+
 test "steady polling doesn't hold off the end of muting" {
   simulate(() => supervise(() => {
     enter()
