@@ -9,15 +9,16 @@ None.
 1. Muting starts only after A1, A2, B1 and B2 break in exactly that order, each within its window of the one before.
 2. A beam break while the curtain is not muted always trips the line.
 3. A trip stays latched until a reset arrives while every beam and lamp is clear.
-4. A repeated or older sequence number from a sensor never changes the state.
+4. A repeated or older sequence number from a sensor never changes the state, so it never puts off a trip.
 5. Muting always ends by its maximum time.
 6. The line is never muted while it is tripped.
 7. Every muting cycle and every trip is logged, each trip with its cause, while the log can be written.
 8. A reply reads `tripped` whenever its request leaves the line tripped.
-9. The line trips only for a true cause, so a good pallet gets through.
+9. The line trips only for a true cause, so a good pallet gets through while every sensor keeps reporting.
 10. A supervisor that can no longer hear the beams stops answering.
-11. Nothing that waited through a hold-up of more than `--max-stall` starts muting or clears a trip.
+11. Nothing that waited through a hold-up of more than `--max-stall` starts muting, clears a trip or counts as a sign of life.
 12. Once a pallet has left the curtain, a beam break trips the line, muted or not.
+13. With `--max-silence`, the line never runs while a lamp or beam is silent.
 
 ## Other rules
 
@@ -29,6 +30,11 @@ None.
 - Only one pallet passes at a time: the next one trips the line if it breaks A1 before the last has cleared every lamp.
 - A lamp that reports its present level under a new number hasn't broken again, and a beam that does so doesn't start or restart a gap.
 - A report that skips a number trips as `missed_event`, even if it's also a break that would trip the line.
+- A report that skips a number is still a sign of life.
+- No report is a sign of life while resets are refused for a hold-up. A sensor whose first report comes then is silent at once.
+- A sensor falls silent one microsecond after `--max-silence`. If a window or the maximum is over by that same microsecond, it's the cause of the trip.
+- Of several silent sensors, a trip names the one silent longest, and on a tie the first of A1, A2, B1, B2 and then the beams by number.
+- `sensors` lists only sensors, so just after a hold-up a reset can be refused while the list is empty.
 - A beam above `--beams` needn't report before a reset, but once it does, it counts like any other.
 - A refused reset uses up its number, so the panel has to be pressed again. A reset while the line isn't tripped does nothing else.
 - A trip keeps its first cause, and later faults aren't logged as trips until it's reset.
@@ -36,5 +42,5 @@ None.
 - A reply that can't be sent within 1 ms is dropped, so each holds up the datagrams behind it for no longer than that.
 - If either socket fails, the supervisor logs a `shutdown` trip, stops answering on both ports and exits with 1.
 - Unreadable datagrams, those on the wrong port and older numbers are logged as `datagram ignored`, at most once a second for each port.
-- A refused reset is logged as `reset refused`, at most once a second. The line has `"reason":"stalled"` just after a hold-up, even if a sensor is broken too, and otherwise a sensor that held it off.
+- A refused reset is logged as `reset refused`, at most once a second. The line has `"reason":"stalled"` just after a hold-up, even if a sensor is broken too, and otherwise a sensor that held it off, with `"reason":"silent"` if that one is silent.
 - A muting cycle that's cut off by a crash, or by a signal such as SIGHUP, has a start in the log but no end.
