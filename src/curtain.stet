@@ -1,5 +1,5 @@
 // The safety rules, as plain state that uses no clock, socket or log.
-import ./sensors { BeamNumber, Lamp, Level, Reading, Sensor, SequenceNumber }
+import ./sensors { BeamNumber, Lamp, Level, Reading, Sensor, SequenceNumber, max_sensors }
 
 part good_pallet
 
@@ -48,6 +48,10 @@ pub type Outcome =
 pub type Blocker =
   | sensor(Sensor)  // It wasn't known to be clear.
   | stall           // It, or a report that's still to come, may have waited through a hold-up.
+
+// Why a sensor would hold off a reset.
+pub type Problem = unheard | broken
+pub data Attention { sensor: Sensor, problem: Problem }
 
 data LampChange { lamp: Lamp, level: Level, at: MonotonicTime }
 
@@ -434,6 +438,37 @@ pub fn Curtain.shut_down(edit self) {
   claim old @phase is :tripped(_) or @phase is :tripped(:shutdown)
 
   if @phase is not :tripped(_) { @phase = :tripped(:shutdown) }
+}
+
+// The sensors that would hold off a reset now, whether or not the line is tripped.
+pub fn Curtain.needing_attention(self) -> List<Attention> {
+  claim every item in result { @problem(item.sensor) == item.problem }
+  claim every sensor: Sensor {
+    if @problem(sensor) is some(problem) { result.has(Attention { sensor, problem }) }
+  }
+
+  claim every i in 1..result.size {
+    result[i - 1].sensor.position() < result[i].sensor.position()
+  }
+
+  // Staff who mend all that's listed aren't then refused for a sensor.
+  claim result.is_empty() == @is_all_clear()
+
+  var found = List<Attention>()
+  for position in 0..max_sensors {
+    sensor = Sensor.at(position)
+    if @problem(sensor) is some(problem) { found.push(Attention { sensor, problem }) }
+  }
+
+  found
+}
+
+fn Curtain.problem(self, sensor: Sensor) -> Problem? {
+  level = @level(sensor) else {
+    return if sensor is :beam(number) and number > @settings.beams { none } else { :unheard }
+  }
+
+  if level is :broken { :broken } else { none }
 }
 
 fn Curtain.phase_after(self, sensor: Sensor, reading: Reading, previous: Reading?) -> Phase {

@@ -15,6 +15,7 @@ table is_allowed(listener: Listener, request: Request) -> Bool {
   :sensors | :report(_, _) => true
   :panel   | :reset(_)     => true
   _        | :status(_)    => true
+  _        | :sensors(_)   => true
   _        | _             => false
 }
 
@@ -57,7 +58,7 @@ pub fn serve(listener: Listener, socket: net.Socket, settings: Settings) {
     last protocol.parse_request returned parsed and parsed == request and match request {
       :report(_, _) => listener is :sensors
       :reset(_) => listener is :panel
-      :status(_) => true
+      :status(_) | :sensors(_) => true
     }
   }
 

@@ -750,6 +750,7 @@ test "loads with gaps, a follower and hold-ups, one after another on README.md's
       expect panel.reply() == "reset {number} refused tripped beam_broken"
     }
 
+    expect sensors.reply() == "beam1 14 ok tripped beam_broken"
     wait(500ms)
     panel.expect_replies("reset 6", "ignored tripped beam_broken")
     panel.expect_replies("reset 7", "ok guarding")
@@ -759,5 +760,44 @@ test "loads with gaps, a follower and hold-ups, one after another on README.md's
     hold_up(1s, () => {})
     wait(10ms)
     expect logged(since) == ["tripped cause:stalled"]
+
+    // No sensor needs attention, however long they say nothing.
+    wait(500ms)
+    sensors.expect_replies("sensors 1", "ok tripped stalled")
+    panel.expect_replies("reset 8", "ok guarding")
+    wait(2s)
+    sensors.expect_replies("sensors 1", "ok guarding")
+    panel.expect_replies("sensors 1", "ok guarding")
+  })
+}
+
+test "`sensors` lists what would hold off a reset in order, and changes nothing" {
+  client = each("sensors", "panel")
+  with_server(() => {
+    for report in ["beam4096 1 broken", "beam10 1 broken", "beam9 1 clear", "beam2 1 broken"] {
+      _ = send("sensors", report)
+    }
+
+    for report in ["B2 1 broken", "A2 1 clear"] { _ = send("sensors", report) }
+
+    since = checkpoint()
+    list =
+      "A1:unheard B1:unheard B2:broken beam1:unheard beam2:broken beam10:broken beam4096:broken"
+    for number in [5, 5, 0] {
+      expect send(client, "sensors {number}") == "sensors {number} ok tripped startup {list}"
+    }
+
+    expect logged(since).is_empty()
+    expect send("panel", "reset 0") == "reset 0 refused tripped startup"
+  })
+}
+
+test "`sensors` counts those past the tenth" {
+  with_server(() => {
+    kill()
+    start(readme_flags.replace("--beams 2", "--beams 20").words().map(word => "{word}"))
+    expect send("sensors", "sensors 1")
+      == "sensors 1 ok tripped startup A1:unheard A2:unheard B1:unheard B2:unheard beam1:unheard"
+        + " beam2:unheard beam3:unheard beam4:unheard beam5:unheard beam6:unheard more:14"
   })
 }

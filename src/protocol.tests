@@ -11,6 +11,7 @@ test "every request reads back, whatever its number" (request: Request) {
     :report(sensor, reading) => "{sensor.label()} {reading.number} {reading.level.name}"
     :reset(number) => "reset {number}"
     :status(number) => "status {number}"
+    :sensors(number) => "sensors {number}"
   }
 
   expect parse_request(datagram) == request
@@ -24,6 +25,9 @@ test "a malformed datagram is no request" {
       "reset -1",
       "reset 9223372036854775808",
       "reset 1 clear",
+      "sensors",
+      "sensors -1",
+      "sensors 1 clear",
       "A1 1",
       "A1 x clear",
       "A1 1 open",
@@ -53,7 +57,7 @@ test "a reply tells its sender which request it's for, and what became of it" (
       expect Sensor.from_label(name) == sensor
       reading.number
     }
-    :reset(asked) | :status(asked) => {
+    :reset(asked) | :status(asked) | :sensors(asked) => {
       expect name == request.name
       asked
     }
@@ -64,4 +68,17 @@ test "a reply tells its sender which request it's for, and what became of it" (
     :refused(_) => expect outcome == "refused" and number == sent
     :ignored(highest) => expect outcome == "ignored" and number == highest
   }
+}
+
+test "ten sensors are listed, and any others are counted" {
+  (count, ending) = each(
+    (0, "sensors 7 ok guarding"),
+    (1, "sensors 7 ok guarding A1:broken"),
+    (10, " beam5:broken beam6:broken"),
+    (11, " beam5:broken beam6:broken more:1"),
+    (4100, " beam5:broken beam6:broken more:4090"),
+  )
+  attention = List.filled_by(count, at => Attention { sensor: Sensor.at(at), problem: :broken })
+  reply = format_reply(:sensors(7), Answer { outcome: :accepted, phase: :guarding, attention })
+  expect reply.ends_with("{ending}\n")
 }

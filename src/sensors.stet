@@ -18,6 +18,23 @@ pub type Sensor = lamp(Lamp) | beam(BeamNumber)
 pub type Level = broken | clear
 pub data Reading { number: SequenceNumber, level: Level }
 
+// The sensors' order is A1, A2, B1, B2, and then the beams by number.
+pub const max_sensors = 4 + max_beams
+pub type Position = Int where 0 <= it < max_sensors
+
+pub fn Sensor.position(self) -> Position {
+  match self {
+    :lamp(lamp) => Int(lamp)
+    :beam(number) => 3 + number
+  }
+}
+
+pub fn Sensor.at(position: Position) -> Sensor {
+  claim result.position() == position
+
+  if position < 4 { :lamp(Lamp.all[position]) } else { :beam(position - 3) }
+}
+
 pub fn Sensor.label(self) -> Text {
   match self {
     :lamp(lamp) => lamp.label
@@ -35,4 +52,8 @@ pub fn Sensor.from_label(label: Str) -> Sensor? {
 
 test "a sensor's label reads back" (sensor: Sensor) {
   expect Sensor.from_label(sensor.label()) == sensor
+}
+
+test "a sensor is found at its position" (sensor: Sensor) {
+  expect Sensor.at(sensor.position()) == sensor
 }

@@ -2,7 +2,7 @@
 import tasks
 import server/mailbox
 import ./backlog { Backlog }
-import ./curtain { Curtain, Outcome, Phase, Settings }
+import ./curtain { Attention, Curtain, Outcome, Phase, Settings }
 import ./journal
 import ./protocol { Answer, Request }
 
@@ -19,6 +19,7 @@ pub fn run(settings: Settings, began: MonotonicTime) {
       and request == asked
       and answer.outcome == outcome
       and answer.phase == state.phase
+      and (request is not :sensors(_) or answer.attention == state.needing_attention())
       and after mailbox.receive<Request, Answer> returned _ { apply called }
   }
 
@@ -71,7 +72,8 @@ pub fn run(settings: Settings, began: MonotonicTime) {
 
     (ticket, request) = call else continue
     outcome = change(edit state, (edit curtain) => apply(edit curtain, request))
-    Requests.reply(ticket, Answer { outcome, phase: state.phase })
+    attention: List<Attention> = if request is :sensors(_) { state.needing_attention() } else { [] }
+    Requests.reply(ticket, Answer { outcome, phase: state.phase, attention })
   }
 
   Requests.close()
@@ -112,7 +114,7 @@ fn apply(edit state: Curtain, request: Request) -> Outcome {
     :report(sensor, reading) =>
       last Curtain.report(left, sensor, reading) returned result and identical(state, left)
     :reset(number) => last Curtain.reset(left, number, _) returned result and identical(state, left)
-    :status(_) => result is :accepted and identical(state, old state)
+    :status(_) | :sensors(_) => result is :accepted and identical(state, old state)
   }
 
   claim before Curtain.report(given, sensor, reading) {
@@ -128,6 +130,6 @@ fn apply(edit state: Curtain, request: Request) -> Outcome {
   match request {
     :report(sensor, reading) => state.report(sensor, reading)
     :reset(number) => state.reset(number, Backlog.heard_until())
-    :status(_) => :accepted
+    :status(_) | :sensors(_) => :accepted
   }
 }
