@@ -1,5 +1,6 @@
 // The safety rules, as plain state that uses no clock, socket or log.
 import ./sensors { BeamNumber, Lamp, Level, Reading, Sensor, SequenceNumber, max_sensors }
+import ./signs { Signs }
 
 part good_pallet
 
@@ -14,6 +15,7 @@ pub data Settings {
   max_muting: TimeLimit,
   max_stall: TimeLimit,
   max_gap: TimeLimit,
+  max_silence: TimeLimit? = none,  // Without it, no sensor is ever silent.
 }
 
 // How often to look for a hold-up. One of half the limit then leaves a quarter for a late timer.
@@ -31,6 +33,7 @@ pub type Cause =
   | followed(Sensor)      // It broke during muting, after the pallet had left the curtain.
   | missed_event(Sensor)  // It skipped a sequence number.
   | stalled               // The supervisor was held up, so it can't tell when things happened.
+  | silent(Sensor)        // It gave no sign of life within `max_silence`.
 
 pub type Phase =
   | guarding
@@ -47,10 +50,11 @@ pub type Outcome =
 // What held off a reset.
 pub type Blocker =
   | sensor(Sensor)  // It wasn't known to be clear.
+  | silent(Sensor)  // It was silent, whatever its level.
   | stall           // It, or a report that's still to come, may have waited through a hold-up.
 
 // Why a sensor would hold off a reset.
-pub type Problem = unheard | broken
+pub type Problem = unheard | silent | broken
 pub data Attention { sensor: Sensor, problem: Problem }
 
 data LampChange { lamp: Lamp, level: Level, at: MonotonicTime }
@@ -65,6 +69,7 @@ pub type Curtain {
   // Each sensor's latest reading. A beam above `settings.beams` counts once it has reported, so
   // that too low a setting can't hide a break.
   readings: Map<Sensor, Reading> = Map(),
+  signs: Signs = Signs(),
   last_reset: SequenceNumber? = none,
   stall_end: MonotonicTime? = none,  // When the latest hold-up of more than `max_stall` ended.
 
@@ -94,6 +99,12 @@ pub type Curtain {
 
   // While the line runs, every sensor has been heard from.
   claim @phase is :tripped(_) or @has_heard_all()
+
+  // The line never runs while a lamp or a beam is silent.
+  claim @phase is :tripped(_) or not @has_silent_sensor(@now)
+
+  // A sign of life comes from a report, and is never dated ahead.
+  claim every sensor, at in @signs.latest { @readings.has(sensor) and at <= @now }
 
   // Until muting starts, the lamps that are broken are just those before the awaited one.
   claim if @phase is :guarding { @is_next(:a1) }
@@ -128,9 +139,10 @@ pub type Curtain {
   }
   claim every method { @settings == old @settings }
 
-  // Only a report changes a reading, and only the clock moves the time.
+  // Only a report changes a reading or is a sign of life, and only the clock moves the time.
   claim every method except [report] {
     identical(@readings, old @readings)
+      and identical(@signs, old @signs)
       and @lamp_changes == old @lamp_changes
       and @last_clearing == old @last_clearing
   }
@@ -186,6 +198,25 @@ spec fn Curtain.is_all_clear(self) -> Bool {
   @has_heard_all() and (every _, reading in @readings { reading.level is :clear })
 }
 
+// It has reported, but has given no sign of life within `max_silence` of that time.
+spec fn Curtain.is_silent_at(self, sensor: Sensor, time: MonotonicTime) -> Bool {
+  @settings.max_silence is some(limit)
+    and @readings.has(sensor)
+    and not (@signs.latest.get(sensor) is some(at) and time - at <= limit)
+}
+
+spec fn Curtain.has_silent_sensor(self, time: MonotonicTime) -> Bool {
+  any sensor, _ in @readings { @is_silent_at(sensor, time) }
+}
+
+// No other's latest sign of life is older, or as old and from a sensor that comes before it.
+spec fn Curtain.is_quietest(self, sensor: Sensor) -> Bool {
+  @signs.latest.get(sensor) is some(oldest)
+    and (every other, at in @signs.latest {
+      oldest < at or (oldest == at and sensor.position() <= other.position())
+    })
+}
+
 spec fn Curtain.is_broken(self, sensor: Sensor) -> Bool { @readings.get(sensor)?.level == :broken }
 
 spec fn Curtain.are_beams_clear(self) -> Bool {
@@ -224,7 +255,7 @@ spec fn Curtain.is_fault(self, cause: Cause, sensor: Sensor, reading: Reading) -
     :cleared_early(lamp) => sensor == :lamp(lamp) and clears and not is_muted
     :missed_event(skipper) =>
       sensor == skipper and @readings.get(sensor) is some(last) and reading.number > last.number + 1
-    :startup | :shutdown | :window_expired(_) | :muting_timeout | :stalled => false
+    :startup | :shutdown | :window_expired(_) | :muting_timeout | :stalled | :silent(_) => false
   }
 }
 
@@ -241,6 +272,7 @@ spec fn window_of(lamp: Lamp, settings: Settings) -> Duration? {
 spec fn Curtain.is_overdue(self, cause: Cause, now: MonotonicTime) -> Bool {
   match (cause, @phase) {
     (:stalled, _) => now - @now > @settings.max_stall
+    (:silent(sensor), _) => @is_silent_at(sensor, now) and @is_quietest(sensor)
     (:muting_timeout, :muted(since)) => now - since >= @settings.max_muting
     (_, :muted(_)) => false
     (:window_expired(lamp), _) => @is_next(lamp)
@@ -249,6 +281,12 @@ spec fn Curtain.is_overdue(self, cause: Cause, now: MonotonicTime) -> Bool {
       and now - last.at > window
     else => false
   }
+}
+
+// Whether a window or the maximum has run out by then.
+spec fn Curtain.is_past_deadline(self, time: MonotonicTime) -> Bool {
+  @is_overdue(:muting_timeout, time)
+    or Lamp.all.any(lamp => @is_overdue(:window_expired(lamp), time))
 }
 
 spec fn Curtain.has_seen(self, sensor: Sensor, number: Int) -> Bool {
@@ -261,7 +299,8 @@ pub fn Curtain.new(settings: Settings, now: MonotonicTime) -> Curtain {
   Curtain { settings, now }
 }
 
-// A break at the last instant of a window is in time, but muting is over at its maximum.
+// A break at the last instant of a window is in time, and so is a sign of life at the last instant
+// of `max_silence`. But muting is over at its maximum.
 pub fn Curtain.advance(edit self, now: MonotonicTime) {
   // An earlier time would stretch a window, or the maximum. The clock should never give one, and
   // if it does, the panic ends the supervisor, whose silence stops the line.
@@ -269,7 +308,7 @@ pub fn Curtain.advance(edit self, now: MonotonicTime) {
 
   claim @now == now
 
-  // A hold-up is the cause, even if a window or the maximum ran out during it.
+  // A hold-up is the cause, even if another limit ran out during it.
   spec was_held_up = now - old @now > (old @settings).max_stall
   claim if was_held_up and old @phase is not :tripped(_) { @phase is :tripped(:stalled) }
 
@@ -283,15 +322,35 @@ pub fn Curtain.advance(edit self, now: MonotonicTime) {
     (old self).is_overdue(cause, now)
   }
 
+  // The cause is the limit that ran out first, and silence loses a tie.
+  claim every time: MonotonicTime {
+    if old @phase is not :tripped(_) and old @now < time <= now {
+      match @phase {
+        :tripped(:silent(sensor)) => if (old self).is_past_deadline(time) {
+          (old self).is_silent_at(sensor, time - 1us)
+        }
+        :tripped(:window_expired(_) | :muting_timeout) => if (old self).has_silent_sensor(time) {
+          (old self).is_past_deadline(time)
+        }
+        else => true
+      }
+    }
+  }
+
   is_stall = now - @now > @settings.max_stall
+  is_deadline_first = @time_to_deadline() <= @time_to_silence()
+  silent = @longest_silent(now)
   @now = now
   if is_stall { @stall_end = now }
 
   @phase = match @phase {
     :tripped(_) => @phase
     _ if is_stall => :tripped(:stalled)
-    :entering(lamp, deadline) if now > deadline => :tripped(:window_expired(lamp))
-    :muted(since) if now - since >= @settings.max_muting => :tripped(:muting_timeout)
+    :entering(lamp, deadline) if is_deadline_first and now > deadline =>
+      :tripped(:window_expired(lamp))
+    :muted(since) if is_deadline_first and now - since >= @settings.max_muting =>
+      :tripped(:muting_timeout)
+    _ if silent is some(sensor) => :tripped(:silent(sensor))
     else => @phase
   }
 }
@@ -308,10 +367,28 @@ pub fn Curtain.time_to_sleep(self) -> Duration {
   min(@time_left(), @settings.check_interval())
 }
 
-// How long it is until a window or the maximum runs out, if no sensor reports.
+// How long it is until a limit runs out and trips the line, if no sensor reports.
 fn Curtain.time_left(self) -> Duration {
   claim result > 0s
 
+  if @phase is :tripped(_) { forever } else { min(@time_to_deadline(), @time_to_silence()) }
+}
+
+fn Curtain.time_to_silence(self) -> Duration {
+  limit = @settings.max_silence else return forever
+  oldest = @signs.oldest() else return forever
+  limit - (@now - oldest.at) + 1us
+}
+
+// Returns the sensor whose latest sign of life is the oldest, if it's silent by then.
+fn Curtain.longest_silent(self, time: MonotonicTime) -> Sensor? {
+  limit = try @settings.max_silence
+  oldest = try @signs.oldest()
+  if time - oldest.at > limit { oldest.sensor } else { none }
+}
+
+// The deadline is that of a window or the maximum.
+fn Curtain.time_to_deadline(self) -> Duration {
   match @phase {
     :entering(_, deadline) => deadline - @now + 1us
     :muted(since) => @settings.max_muting - (@now - since)
@@ -332,6 +409,23 @@ pub fn Curtain.report(edit self, sensor: Sensor, reading: Reading) -> Outcome {
 
   claim every other: Sensor {
     other == sensor or @readings.get(other) == (old @readings).get(other)
+  }
+
+  // A newly numbered report is a sign of life, from its own sensor alone.
+  claim every other: Sensor {
+    @signs.latest.get(other)
+      == if other == sensor and result is :accepted {
+        some(@now)
+      } else {
+        (old @signs).latest.get(other)
+      }
+  }
+
+  // A heartbeat is no break or clearing, and extends no window, gap or muting cycle.
+  claim if (old @readings).get(sensor) is some(last)
+      and reading.number == last.number + 1
+      and reading.level == last.level {
+    @phase == old @phase and (@phase is not :muted(_) or @last_clearing == old @last_clearing)
   }
 
   // The history gets each change of a lamp's level, and nothing else.
@@ -388,6 +482,7 @@ pub fn Curtain.report(edit self, sensor: Sensor, reading: Reading) -> Outcome {
   }
 
   @readings[sensor] = reading
+  @signs.note(sensor, @now)
   :accepted
 }
 
@@ -395,7 +490,8 @@ pub fn Curtain.report(edit self, sensor: Sensor, reading: Reading) -> Outcome {
 // Every datagram that arrived before `heard_until` has been handled, on both ports.
 pub fn Curtain.reset(edit self, number: SequenceNumber, heard_until: MonotonicTime) -> Outcome {
   // A repeated or older number changes nothing. Any other clears a trip exactly if all is clear,
-  // no hold-up has just ended, and nothing that waited through one is still to be handled.
+  // no sensor is silent, no hold-up has just ended, and nothing that waited through one is still to
+  // be handled.
   spec is_too_soon = old @stall_end is some(end)
     and (old @now - end <= (old @settings).max_stall or heard_until < end)
   claim if old @last_reset is some(last) and number <= last {
@@ -404,11 +500,14 @@ pub fn Curtain.reset(edit self, number: SequenceNumber, heard_until: MonotonicTi
     result is not :ignored(_)
       and @last_reset == number
       and @phase
-        == if old @phase is :tripped(_) and @is_all_clear() and not is_too_soon {
-          :guarding
-        } else {
-          old @phase
-        }
+        == if old @phase is :tripped(_)
+            and @is_all_clear()
+            and not @has_silent_sensor(@now)
+            and not is_too_soon {
+              :guarding
+            } else {
+              old @phase
+            }
   }
 
   // The panel is told `ok` only if the line runs, and a refusal names what's in the way.
@@ -416,7 +515,10 @@ pub fn Curtain.reset(edit self, number: SequenceNumber, heard_until: MonotonicTi
   claim if result is :refused(blocker) {
     @phase is :tripped(_) and match blocker {
       :stall => is_too_soon
-      :sensor(sensor) => not is_too_soon and @readings.get(sensor)?.level != :clear
+      :sensor(sensor) => not is_too_soon
+        and @readings.get(sensor)?.level != :clear
+        and not @is_silent_at(sensor, @now)
+      :silent(sensor) => not is_too_soon and @is_silent_at(sensor, @now)
     }
   }
 
@@ -428,7 +530,7 @@ pub fn Curtain.reset(edit self, number: SequenceNumber, heard_until: MonotonicTi
     return :refused(:stall)
   }
 
-  if @reset_blocker() is some(sensor) { return :refused(:sensor(sensor)) }
+  if @reset_blocker() is some(blocker) { return :refused(blocker) }
 
   @phase = :guarding
   :accepted
@@ -452,7 +554,7 @@ pub fn Curtain.needing_attention(self) -> List<Attention> {
   }
 
   // Staff who mend all that's listed aren't then refused for a sensor.
-  claim result.is_empty() == @is_all_clear()
+  claim result.is_empty() == (@is_all_clear() and not @has_silent_sensor(@now))
 
   var found = List<Attention>()
   for position in 0..max_sensors {
@@ -464,11 +566,28 @@ pub fn Curtain.needing_attention(self) -> List<Attention> {
 }
 
 fn Curtain.problem(self, sensor: Sensor) -> Problem? {
+  claim match result {
+    some(:unheard) =>
+      not @readings.has(sensor) and not (sensor is :beam(number) and number > @settings.beams)
+    some(:silent) => @is_silent_at(sensor, @now)
+    some(:broken) => @is_broken(sensor) and not @is_silent_at(sensor, @now)
+    none => (@readings.has(sensor) or (sensor is :beam(number) and number > @settings.beams))
+      and not @is_broken(sensor)
+      and not @is_silent_at(sensor, @now)
+  }
+
   level = @level(sensor) else {
     return if sensor is :beam(number) and number > @settings.beams { none } else { :unheard }
   }
 
-  if level is :broken { :broken } else { none }
+  if @is_silent(sensor) { :silent } else if level is :broken { :broken } else { none }
+}
+
+// Only for a sensor that has reported.
+fn Curtain.is_silent(self, sensor: Sensor) -> Bool {
+  limit = @settings.max_silence else return false
+  at = @signs.latest.get(sensor) else return true
+  @now - at > limit
 }
 
 fn Curtain.phase_after(self, sensor: Sensor, reading: Reading, previous: Reading?) -> Phase {
@@ -525,18 +644,19 @@ fn Curtain.broken_beam(self) -> Sensor? {
 // Returns none if the sensor has never reported.
 fn Curtain.level(self, sensor: Sensor) -> Level? { @readings.get(sensor)?.level }
 
-// Returns a sensor that's broken or has never reported, if there is one.
-fn Curtain.reset_blocker(self) -> Sensor? {
+// Returns a sensor that has never reported, is silent or is broken, if there is one.
+fn Curtain.reset_blocker(self) -> Blocker? {
   for lamp in Lamp.all {
-    if not @readings.has(:lamp(lamp)) { return :lamp(lamp) }
+    if not @readings.has(:lamp(lamp)) { return :sensor(:lamp(lamp)) }
   }
 
   for number in 1..=@settings.beams {
-    if not @readings.has(:beam(number)) { return :beam(number) }
+    if not @readings.has(:beam(number)) { return :sensor(:beam(number)) }
   }
 
   for sensor, reading in @readings {
-    if reading.level is :broken { return sensor }
+    if @is_silent(sensor) { return :silent(sensor) }
+    if reading.level is :broken { return :sensor(sensor) }
   }
 
   none

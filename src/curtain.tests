@@ -26,8 +26,8 @@ fn Curtain.set(edit self, labels: Str, level: Level) {
 fn Curtain.press(edit self, number: SequenceNumber) -> Outcome { @reset(number, @now) }
 
 // Each sensor has used the number 1, and so has the panel.
-fn running() -> Curtain {
-  var curtain = Curtain.new(settings, Clock.monotonic())
+fn running(max_silence: TimeLimit? = none) -> Curtain {
+  var curtain = Curtain.new(Settings { ..settings, max_silence }, Clock.monotonic())
   curtain.set("A1 A2 B1 B2 beam1 beam2", :clear)
   expect curtain.press(1) == :accepted and curtain.phase == :guarding
   curtain
@@ -311,4 +311,104 @@ test "the proof about good pallets covers the longest gap, and a follower just a
   ]
 
   expect pass_pallet(running(), Pallet { a1: 0s, a2: 0s, b1: 0s, b2: 0s, steps }) == passage
+}
+
+const all_labels = "A1 A2 B1 B2 beam1 beam2"
+
+// Each of the named sensors sends a heartbeat.
+fn Curtain.beat(edit self, labels: Str = all_labels) {
+  for label in labels.words() {
+    @set(label, @level(sensor_named(label)) else panic("{label} has never reported"))
+  }
+}
+
+fn Curtain.beat_except(edit self, label: Str) { @beat(all_labels.replace(label, "")) }
+
+test "a sensor may be quiet up to and including the limit's last microsecond, muted or not" {
+  quiet = each("A1", "B2", "beam2", "beam3")
+  var curtain = running(max_silence: 500ms)
+  curtain.set(quiet, :clear)
+  curtain.set(each("", "A1", "A1 A2 B1 B2"), :broken)
+  before = curtain.phase
+  curtain.wait(500ms)
+  curtain.beat_except(quiet)
+  expect curtain.phase == before and curtain.time_left() == 1us
+
+  curtain.wait(1us)
+  expect curtain.phase == :tripped(:silent(sensor_named(quiet)))
+}
+
+test "a repeated or older number doesn't put off a trip for silence" {
+  var curtain = running(max_silence: 2s)
+  curtain.wait(2s)
+  curtain.beat_except("beam1")
+  expect curtain.report(:beam(1), Reading { number: each(0, 1), level: each(Level.all) })
+    == :ignored(1)
+
+  curtain.wait(1us)
+  expect curtain.phase == :tripped(:silent(:beam(1)))
+}
+
+test "the trip names the sensor that's silent longest, and on a tie the first in order" {
+  (earlier, later, named) = each(
+    ("beam2", "A1 A2 B1 B2 beam1", "beam2"),
+    ("beam2 beam1 B2 A2", "A1 B1", "A2"),
+    ("beam10 beam9", all_labels, "beam9"),
+  )
+  var curtain = running(max_silence: 2s)
+  for labels in [earlier, later] {
+    curtain.wait(1us)
+    curtain.set(labels, :clear)
+  }
+
+  curtain.wait(5s)
+  expect curtain.phase == :tripped(:silent(sensor_named(named)))
+}
+
+test "the cause is the limit that ran out first, silence loses a tie, and a hold-up beats both" {
+  (lamps, max_silence, cause) = each(
+    ("A1", 1s - 1us, Cause.silent(:lamp(:a1))),
+    ("A1", 1s, Cause.window_expired(:a2)),
+    ("A1 A2 B1 B2", 10s - 2us, Cause.silent(:lamp(:a1))),
+    ("A1 A2 B1 B2", 10s - 1us, Cause.muting_timeout),
+    ("A1 A2 B1 B2", 10s, Cause.muting_timeout),
+  )
+  var curtain = running(max_silence)
+  curtain.set(lamps, :broken)
+
+  var held_up = copy curtain
+  held_up.wait(21s)
+  expect held_up.phase == :tripped(:stalled)
+
+  curtain.wait(15s)
+  expect curtain.phase == :tripped(cause)
+}
+
+test "a silent sensor holds off a reset whatever tripped the line, and waking doesn't clear it" {
+  var curtain = running(max_silence: 2s)
+  curtain.set("beam1", :broken)
+  curtain.wait(3s)
+  curtain.beat_except("beam2")
+  expect curtain.press(2) == :refused(:sensor(:beam(1)))
+
+  curtain.set("beam1", :clear)
+  expect curtain.press(3) == :refused(:silent(:beam(2)))
+
+  curtain.beat("beam2")
+  expect curtain.phase == :tripped(:beam_broken(:beam(1)))
+  expect curtain.press(4) == :accepted and curtain.phase == :guarding
+}
+
+test "a sensor that's both broken and silent is called silent, and one that never reported isn't" {
+  var curtain = Curtain.new(Settings { ..settings, max_silence: 2s }, Clock.monotonic())
+  curtain.set("A1", :broken)
+  curtain.wait(3s)
+  curtain.set("A2 B1 B2 beam1", :clear)
+  expect curtain.needing_attention() == [
+    Attention { sensor: :lamp(:a1), problem: :silent },
+    Attention { sensor: :beam(2), problem: :unheard },
+  ]
+
+  curtain.set("beam2", :clear)
+  expect curtain.press(1) == :refused(:silent(:lamp(:a1)))
 }

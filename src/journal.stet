@@ -7,19 +7,17 @@ pub fn record_start(state: Curtain) {
   claim if state.phase is :tripped(cause) { record_trip(cause) called }
 
   settings = state.settings
-  logging.log(
-    :info,
-    "started",
-    [
-      ("a2_window", "{settings.a2_window}"),
-      ("b1_window", "{settings.b1_window}"),
-      ("b2_window", "{settings.b2_window}"),
-      ("max_muting", "{settings.max_muting}"),
-      ("max_stall", "{settings.max_stall}"),
-      ("max_gap", "{settings.max_gap}"),
-    ],
-    [("beams", settings.beams)],
-  )
+  var limits: List<(LogLine, LogLine)> = [
+    ("a2_window", "{settings.a2_window}"),
+    ("b1_window", "{settings.b1_window}"),
+    ("b2_window", "{settings.b2_window}"),
+    ("max_muting", "{settings.max_muting}"),
+    ("max_stall", "{settings.max_stall}"),
+    ("max_gap", "{settings.max_gap}"),
+  ]
+  if settings.max_silence is some(limit) { limits.push(("max_silence", "{limit}")) }
+
+  logging.log(:info, "started", limits, [("beams", settings.beams)])
   if state.phase is :tripped(cause) { record_trip(cause) }
 }
 
@@ -69,7 +67,7 @@ fn record_trip(cause: Cause) {
 
 fn sensor_at_fault(cause: Cause) -> Sensor? {
   match cause {
-    :beam_broken(sensor) | :followed(sensor) | :missed_event(sensor) => sensor
+    :beam_broken(sensor) | :followed(sensor) | :missed_event(sensor) | :silent(sensor) => sensor
     :out_of_order(lamp) | :cleared_early(lamp) | :window_expired(lamp) => :lamp(lamp)
     :startup | :shutdown | :muting_timeout | :stalled => none
   }

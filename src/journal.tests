@@ -13,7 +13,7 @@ with Log = SavedLog {}
 
 test "a trip gets one line, with its cause and the sensor at fault" (cause: Cause) {
   ending = match cause {
-    :beam_broken(sensor) | :followed(sensor) | :missed_event(sensor) =>
+    :beam_broken(sensor) | :followed(sensor) | :missed_event(sensor) | :silent(sensor) =>
       `,"sensor":"` + sensor.label() + `"}`
     :out_of_order(lamp) | :cleared_early(lamp) | :window_expired(lamp) =>
       `,"sensor":"` + lamp.label + `"}`

@@ -108,6 +108,8 @@ pub fn serve(listener: Listener, socket: net.Socket, settings: Settings) {
     if answer.outcome is :refused(blocker) {
       match blocker {
         :sensor(sensor) => refusals.warn("reset refused", [("sensor", "{sensor.label()}")])
+        :silent(sensor) =>
+          refusals.warn("reset refused", [("sensor", "{sensor.label()}"), ("reason", "silent")])
         :stall => refusals.warn("reset refused", [("reason", "stalled")])
       }
     }

@@ -30,6 +30,7 @@ data Options is cli.Cli {
   max_muting: TimeLimit,         // the longest that the curtain may stay muted
   max_stall: TimeLimit = 200ms,  // the longest that the supervisor may be held up
   max_gap: TimeLimit = 300ms,    // the longest that one load may leave every beam clear
+  max_silence: TimeLimit?,       // the longest that a sensor may go without a new number
 }
 
 fn Options.settings(self) -> Settings {
@@ -41,6 +42,7 @@ fn Options.settings(self) -> Settings {
     max_muting: @max_muting,
     max_stall: @max_stall,
     max_gap: @max_gap,
+    max_silence: @max_silence,
   }
 }
 

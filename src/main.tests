@@ -115,8 +115,8 @@ test "a setting that's missing or out of range stops the start" {
   })
 }
 
-test "--max-stall and --max-gap refuse what a window does, in the same words" {
-  option = each("--max-stall", "--max-gap")
+test "--max-stall, --max-gap and --max-silence refuse what a window does, in the same words" {
+  option = each("--max-stall", "--max-gap", "--max-silence")
   value = each("0s", "-1s", "soon")
   scenarios.run(main, autostart: false, () => {
     good = flags.words().list().join(" ")
@@ -799,5 +799,27 @@ test "`sensors` counts those past the tenth" {
     expect send("sensors", "sensors 1")
       == "sensors 1 ok tripped startup A1:unheard A2:unheard B1:unheard B2:unheard beam1:unheard"
         + " beam2:unheard beam3:unheard beam4:unheard beam5:unheard beam6:unheard more:14"
+  })
+}
+
+fn restart_with(options: Str) {
+  kill()
+  start(options.words().map(word => "{word}"))
+}
+
+test "the log has --max-silence, the trip for silence though nothing arrives, and the refusal" {
+  with_server(() => {
+    since = checkpoint()
+    restart_with("{flags} --max-silence 5s")
+    start_line()
+    wait(1m)
+    expect send("panel", "reset 2") == "reset 2 refused tripped silent"
+    expect logged(since) == [
+      "started a2_window:1s b1_window:2s b2_window:3s max_muting:10s max_stall:200ms max_gap:300ms max_silence:5s beams:2",
+      "tripped cause:startup",
+      "reset",
+      "tripped cause:silent sensor:A1",
+      "reset refused sensor:A1 reason:silent",
+    ]
   })
 }
