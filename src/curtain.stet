@@ -289,6 +289,11 @@ spec fn Curtain.is_past_deadline(self, time: MonotonicTime) -> Bool {
     or Lamp.all.any(lamp => @is_overdue(:window_expired(lamp), time))
 }
 
+// A hold-up has just ended, or something that waited through one may still have to be handled.
+spec fn Curtain.is_too_soon(self, heard_until: MonotonicTime) -> Bool {
+  @stall_end is some(end) and (@now - end <= @settings.max_stall or heard_until < end)
+}
+
 spec fn Curtain.has_seen(self, sensor: Sensor, number: Int) -> Bool {
   @readings.get(sensor) is some(last) and number <= last.number
 }
@@ -396,7 +401,13 @@ fn Curtain.time_to_deadline(self) -> Duration {
   }
 }
 
-pub fn Curtain.report(edit self, sensor: Sensor, reading: Reading) -> Outcome {
+// Every datagram that arrived before `heard_until` has been handled, on both ports.
+pub fn Curtain.report(
+  edit self,
+  sensor: Sensor,
+  reading: Reading,
+  heard_until: MonotonicTime,
+) -> Outcome {
   // A repeated or older number changes nothing. Any other report becomes the sensor's reading.
   claim if (old self).has_seen(sensor, reading.number) {
     result is :ignored(_) and identical(self, old self)
@@ -411,14 +422,13 @@ pub fn Curtain.report(edit self, sensor: Sensor, reading: Reading) -> Outcome {
     other == sensor or @readings.get(other) == (old @readings).get(other)
   }
 
-  // A newly numbered report is a sign of life, from its own sensor alone.
+  // A newly numbered report is a sign of life, from its own sensor alone, unless it comes while
+  // resets are refused for a hold-up.
+  spec is_sign =
+    result is :accepted and not (old @phase is :tripped(_) and (old self).is_too_soon(heard_until))
   claim every other: Sensor {
     @signs.latest.get(other)
-      == if other == sensor and result is :accepted {
-        some(@now)
-      } else {
-        (old @signs).latest.get(other)
-      }
+      == if other == sensor and is_sign { some(@now) } else { (old @signs).latest.get(other) }
   }
 
   // A heartbeat is no break or clearing, and extends no window, gap or muting cycle.
@@ -469,6 +479,8 @@ pub fn Curtain.report(edit self, sensor: Sensor, reading: Reading) -> Outcome {
   previous = @readings.get(sensor)
   if previous is some(last) and reading.number <= last.number { return :ignored(last.number) }
 
+  // A report that waited through a hold-up may be from a sensor that has died since.
+  is_sign_of_life = not @is_recovering(heard_until)
   @phase = @phase_after(sensor, reading, previous)
   if sensor is :lamp(lamp) and previous?.level != reading.level {
     @lamp_changes =
@@ -482,7 +494,7 @@ pub fn Curtain.report(edit self, sensor: Sensor, reading: Reading) -> Outcome {
   }
 
   @readings[sensor] = reading
-  @signs.note(sensor, @now)
+  if is_sign_of_life { @signs.note(sensor, @now) }
   :accepted
 }
 
@@ -492,8 +504,7 @@ pub fn Curtain.reset(edit self, number: SequenceNumber, heard_until: MonotonicTi
   // A repeated or older number changes nothing. Any other clears a trip exactly if all is clear,
   // no sensor is silent, no hold-up has just ended, and nothing that waited through one is still to
   // be handled.
-  spec is_too_soon = old @stall_end is some(end)
-    and (old @now - end <= (old @settings).max_stall or heard_until < end)
+  spec is_too_soon = (old self).is_too_soon(heard_until)
   claim if old @last_reset is some(last) and number <= last {
     result == :ignored(last) and identical(self, old self)
   } else {
@@ -526,10 +537,7 @@ pub fn Curtain.reset(edit self, number: SequenceNumber, heard_until: MonotonicTi
 
   @last_reset = number
   if @phase is not :tripped(_) { return :accepted }
-  if @stall_end is some(end) and (@now - end <= @settings.max_stall or heard_until < end) {
-    return :refused(:stall)
-  }
-
+  if @is_recovering(heard_until) { return :refused(:stall) }
   if @reset_blocker() is some(blocker) { return :refused(blocker) }
 
   @phase = :guarding
@@ -588,6 +596,14 @@ fn Curtain.is_silent(self, sensor: Sensor) -> Bool {
   limit = @settings.max_silence else return false
   at = @signs.latest.get(sensor) else return true
   @now - at > limit
+}
+
+// Whether what's handled now may have waited through a hold-up. The line can't run until that's
+// over.
+fn Curtain.is_recovering(self, heard_until: MonotonicTime) -> Bool {
+  @phase is :tripped(_)
+    and @stall_end is some(end)
+    and (@now - end <= @settings.max_stall or heard_until < end)
 }
 
 fn Curtain.phase_after(self, sensor: Sensor, reading: Reading, previous: Reading?) -> Phase {

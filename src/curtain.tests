@@ -13,12 +13,17 @@ const settings = Settings {
 
 fn sensor_named(label: Str) -> Sensor { Sensor.from_label(label) else panic("no such sensor") }
 
+// A report, with nothing waiting at either port.
+fn Curtain.hear(edit self, sensor: Sensor, reading: Reading) -> Outcome {
+  @report(sensor, reading, @now)
+}
+
 // Has each of the named sensors report the level in turn, with its next sequence number.
 fn Curtain.set(edit self, labels: Str, level: Level) {
   for label in labels.words() {
     sensor = sensor_named(label)
     number = (@readings.get(sensor)?.number else 0) + 1
-    expect @report(sensor, Reading { number, level }) == :accepted
+    expect @hear(sensor, Reading { number, level }) == :accepted
   }
 }
 
@@ -65,7 +70,7 @@ test "a repeated or older report changes nothing" {
   var curtain = running()
   before = copy curtain
   sensor = sensor_named(each("A1", "B2", "beam1"))
-  expect curtain.report(sensor, Reading { number: each(0, 1), level: :broken }) == :ignored(1)
+  expect curtain.hear(sensor, Reading { number: each(0, 1), level: :broken }) == :ignored(1)
   expect curtain.phase == before.phase and curtain.readings == before.readings
 }
 
@@ -196,8 +201,8 @@ test "an earlier time is refused, so it can't stretch the muting" {
 test "a break that's overtaken by its own clearing still trips the line" {
   sensor = sensor_named(each("A1", "beam1"))
   var curtain = running()
-  expect curtain.report(sensor, Reading { number: 3, level: :clear }) == :accepted
-  expect curtain.report(sensor, Reading { number: 2, level: :broken }) == :ignored(3)
+  expect curtain.hear(sensor, Reading { number: 3, level: :clear }) == :accepted
+  expect curtain.hear(sensor, Reading { number: 2, level: :broken }) == :ignored(3)
   expect curtain.phase == :tripped(:missed_event(sensor))
   expect curtain.press(2) == :accepted and curtain.phase == :guarding
 }
@@ -205,7 +210,7 @@ test "a break that's overtaken by its own clearing still trips the line" {
 test "a sensor may start at any number, and the panel may skip some" {
   var curtain = running()
   first = Reading { number: each(0, Int.max_value()), level: :clear }
-  expect curtain.report(:beam(3), first) == :accepted
+  expect curtain.hear(:beam(3), first) == :accepted
   expect curtain.press(9) == :accepted and curtain.phase == :guarding
 }
 
@@ -342,7 +347,7 @@ test "a repeated or older number doesn't put off a trip for silence" {
   var curtain = running(max_silence: 2s)
   curtain.wait(2s)
   curtain.beat_except("beam1")
-  expect curtain.report(:beam(1), Reading { number: each(0, 1), level: each(Level.all) })
+  expect curtain.hear(:beam(1), Reading { number: each(0, 1), level: each(Level.all) })
     == :ignored(1)
 
   curtain.wait(1us)
@@ -411,4 +416,18 @@ test "a sensor that's both broken and silent is called silent, and one that neve
 
   curtain.set("beam2", :clear)
   expect curtain.press(1) == :refused(:silent(:lamp(:a1)))
+}
+
+test "a report just after a hold-up is no sign of life, even if it's its sensor's first" {
+  beam = each("beam2", "beam3")
+  var curtain = running(max_silence: 30s)
+  curtain.wait(1m)
+  curtain.wait(20s)
+  curtain.set(beam, :clear)
+  curtain.wait(1us)
+  curtain.beat_except(beam)
+  expect curtain.press(2) == :refused(:silent(sensor_named(beam)))
+
+  curtain.beat(beam)
+  expect curtain.press(3) == :accepted
 }

@@ -134,7 +134,7 @@ fn see(edit curtain: Curtain, pause: Pause, sensor: Sensor, level: Level) {
 
   sleep_until(edit curtain, curtain.now + pause)
   number = (curtain.readings.get(sensor)?.number else 0) + 1
-  _ = curtain.report(sensor, Reading { number, level })
+  _ = curtain.report(sensor, Reading { number, level }, curtain.now)
 }
 
 // Time passes as it does for a supervisor that isn't held up.

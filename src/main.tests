@@ -540,8 +540,9 @@ fn main_on_slow_udp() -> u8 {
 }
 
 // Twenty slow polls take longer to read than this server's --max-stall.
-fn with_slow_server(scenario: fn(Device, Device)) {
-  scenarios.run(main_on_slow_udp, settings: "{flags} --max-stall 16ms".words().list(), () => {
+fn with_slow_server(options: Str = "", scenario: fn(Device, Device)) {
+  all_flags = "{flags} --max-stall 16ms {options}"
+  scenarios.run(main_on_slow_udp, settings: all_flags.words().list(), () => {
     udp_connect_to("sensors", 8090)
     udp_connect_to("panel", 8091)
     start_line()
@@ -821,5 +822,28 @@ test "the log has --max-silence, the trip for silence though nothing arrives, an
       "tripped cause:silent sensor:A1",
       "reset refused sensor:A1 reason:silent",
     ]
+  })
+}
+
+test "a heartbeat that waited is no sign of life, however long the queue before it takes" {
+  polls = each(0, 40)
+  with_slow_server("--max-silence 5s", (sensors, panel) => {
+    hold_up(6s, () => {
+      for _ in 0..polls { sensors.post(slow_poll) }
+
+      sensors.post("beam2 2 clear")
+    })
+
+    expect sensors.reply() == "beam2 2 ok tripped stalled"
+    wait(50ms)
+    sensors.expect_replies("A1 2 clear, A2 2 clear, B1 2 clear, B2 2 clear", "ok tripped stalled")
+    sensors.expect_replies("beam1 2 clear", "ok tripped stalled")
+
+    // A copy that it resent meanwhile is no better.
+    sensors.expect_replies("beam2 2 clear", "ignored tripped stalled")
+    panel.expect_replies("sensors 1", "ok tripped stalled beam2:silent")
+    panel.expect_replies("reset 2", "refused tripped stalled")
+    sensors.expect_replies("beam2 3 clear", "ok tripped stalled")
+    panel.expect_replies("reset 3", "ok guarding")
   })
 }

@@ -106,7 +106,7 @@ fn Both.new() -> Both {
 
   var curtain = Curtain.new(settings, Clock.monotonic())
   for sensor in all_sensors {
-    _ = curtain.report(sensor, Reading { number: 1, level: :clear })
+    _ = curtain.report(sensor, Reading { number: 1, level: :clear }, curtain.now)
   }
 
   _ = curtain.reset(1, curtain.now)
@@ -117,7 +117,7 @@ fn Both.run(edit self, step: Step) {
   match step {
     :report(index, offset, level) => {
       number = @model.numbers[index] + offset
-      _ = @curtain.report(all_sensors[index], Reading { number, level })
+      _ = @curtain.report(all_sensors[index], Reading { number, level }, @curtain.now)
       @model.report(index, number, level is :broken)
     }
     :reset(offset) => {

@@ -112,13 +112,15 @@ fn apply(edit state: Curtain, request: Request) -> Outcome {
 
   claim match request {
     :report(sensor, reading) =>
-      last Curtain.report(left, sensor, reading) returned result and identical(state, left)
+      last Curtain.report(left, sensor, reading, _) returned result and identical(state, left)
     :reset(number) => last Curtain.reset(left, number, _) returned result and identical(state, left)
     :status(_) | :sensors(_) => result is :accepted and identical(state, old state)
   }
 
-  claim before Curtain.report(given, sensor, reading) {
-    identical(given, old state) and request == :report(sensor, reading)
+  claim before Curtain.report(given, sensor, reading, heard_until) {
+    identical(given, old state)
+      and request == :report(sensor, reading)
+      and last Backlog.heard_until returned heard_until
   }
 
   claim before Curtain.reset(given, number, heard_until) {
@@ -128,7 +130,7 @@ fn apply(edit state: Curtain, request: Request) -> Outcome {
   }
 
   match request {
-    :report(sensor, reading) => state.report(sensor, reading)
+    :report(sensor, reading) => state.report(sensor, reading, Backlog.heard_until())
     :reset(number) => state.reset(number, Backlog.heard_until())
     :status(_) | :sensors(_) => :accepted
   }
