@@ -847,3 +847,137 @@ test "a heartbeat that waited is no sign of life, however long the queue before 
     panel.expect_replies("reset 3", "ok guarding")
   })
 }
+
+// A sensor that sends heartbeats, unless it's dead or stuck on a number.
+type Health = beating | dead | stuck
+type FakeSensor { number: Int = 0, level: Text = "clear", health: Health = :beating }
+
+// README.md's six sensors. Their replies are dropped, unless they're stuck.
+type Plant { device: Device, sensors: Map<Text, FakeSensor> = Map(), ticks: Int = 0 }
+
+// The sensor reports this level under its next number, and its health is this from then on.
+fn Plant.set(edit self, labels: Str, level: Str, health: Health = :beating) {
+  for label in labels.words() {
+    number = (@sensors.get(label)?.number else 0) + 1
+    @sensors[label] = FakeSensor { number, level, health }
+    @device.post("{label} {number} {level}")
+  }
+}
+
+// Time passes in ticks of 100 ms, with a heartbeat at every other one.
+fn Plant.run(edit self, time: Duration) {
+  for _ in 0..time / 100ms {
+    wait(100ms)
+    @ticks += 1
+    if @ticks % 2 == 1 { continue }
+
+    for label, sensor in copy @sensors {
+      match sensor.health {
+        :beating => @set(label, sensor.level)
+        :stuck => Device(8090).expect_ignored("{label} {sensor.number} broken")
+        :dead => {}
+      }
+    }
+  }
+}
+
+fn Device.expect_ignored(self, datagram: Str) {
+  @post(datagram)
+  expect @reply().words().get(2) == "ignored"
+}
+
+test "a slow pallet, and sensors that die or stick, one after another on README.md's settings" {
+  with_server(() => {
+    restart_with("{readme_flags} --max-silence 1s")
+    (sensors, panel) = (Device(8090), Device(8091))
+    var plant = Plant { device: Device(8090) }
+
+    // Heartbeats keep the line running.
+    sensors.expect_replies(
+      "sensors 1",
+      "ok tripped startup A1:unheard A2:unheard B1:unheard B2:unheard beam1:unheard beam2:unheard",
+    )
+    plant.set("A1 A2 B1 B2 beam1 beam2", "clear")
+    plant.run(100ms)
+    panel.expect_replies("reset 1", "ok guarding")
+    var since = checkpoint()
+    plant.run(3s)
+    sensors.expect_replies("status 1", "ok guarding")
+    expect logged(since).is_empty()
+
+    // A slow pallet.
+    for label in ["A1", "A2", "B1", "B2", "beam1"] {
+      plant.run(300ms)
+      plant.set(label, "broken")
+    }
+
+    plant.run(2s)
+    sensors.expect_replies(
+      "sensors 2",
+      "ok muted A1:broken A2:broken B1:broken B2:broken beam1:broken",
+    )
+    plant.set("beam1 A1 A2 B1 B2", "clear")
+    plant.run(100ms)
+    expect logged(since)
+      == ["muting started", "muting ended result:passed duration_ms:{first_gap(since).ms()}"]
+
+    // A dead beam.
+    since = checkpoint()
+    plant.set("beam2", "clear", :dead)
+    plant.run(700ms)
+    sensors.expect_replies("status 2", "ok guarding")
+    plant.run(600ms)
+    expect logged(since) == ["tripped cause:silent sensor:beam2"]
+
+    since = checkpoint()
+    panel.expect_replies("reset 2", "refused tripped silent")
+    expect logged(since) == ["reset refused sensor:beam2 reason:silent"]
+    sensors.expect_replies("sensors 3", "ok tripped silent beam2:silent")
+    plant.set("beam2", "clear")
+    sensors.expect_replies("sensors 4", "ok tripped silent")
+    panel.expect_replies("reset 3", "ok guarding")
+
+    // A stuck beam.
+    plant.set("beam1", "clear", :stuck)
+    plant.run(1.3s)
+    sensors.expect_replies("sensors 5", "ok tripped silent beam1:silent")
+    plant.set("beam1", "broken")
+    sensors.expect_replies("sensors 6", "ok tripped silent beam1:broken")
+    plant.set("beam1", "clear")
+    plant.run(200ms)
+    panel.expect_replies("reset 4", "ok guarding")
+
+    // Lamps die during muting.
+    since = checkpoint()
+    plant.set("A1 A2", "broken")
+    plant.set("B1", "broken", :dead)
+    plant.set("B2", "broken")
+    plant.run(400ms)
+    plant.set("A1", "broken", :dead)
+    plant.run(1.6s)
+    expect logged(since) == [
+      "muting started",
+      "muting ended result:tripped duration_ms:{first_gap(since).ms()}",
+      "tripped cause:silent sensor:B1",
+    ]
+    sensors.expect_replies("sensors 7", "ok tripped silent A1:silent A2:broken B1:silent B2:broken")
+    plant.set("A1 A2 B1 B2", "clear")
+    plant.run(200ms)
+    panel.expect_replies("reset 5", "ok guarding")
+
+    // A beam dies in a hold-up.
+    since = checkpoint()
+    hold_up(2s, () => {
+      plant.set("beam2", "clear", :dead)
+      plant.run(1.9s)
+    })
+
+    plant.run(700ms)
+    expect logged(since) == ["tripped cause:stalled"]
+    sensors.expect_replies("sensors 8", "ok tripped stalled beam2:silent")
+    panel.expect_replies("reset 6", "refused tripped stalled")
+    plant.set("beam2", "clear")
+    plant.run(100ms)
+    panel.expect_replies("reset 7", "ok guarding")
+  })
+}

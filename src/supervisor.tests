@@ -4,6 +4,7 @@ import fake_net
 import net
 import sim
 import system { LogLevel, LogRecord }
+import ./curtain { TimeLimit }
 import ./listeners
 import ./sensors { Level, Reading, Sensor, SequenceNumber }
 
@@ -63,7 +64,7 @@ fn report(label: Str, number: SequenceNumber, level: Level) -> Answer {
 }
 
 // Starts the line, and runs `callers` with both rules checked at every step.
-fn supervise(callers: fn()) {
+fn supervise(max_silence: TimeLimit? = none, callers: fn()) {
   // The simulator may resume a task late, which no timer could make up for.
   sim.set_max_delay(0s)
   always(
@@ -76,7 +77,7 @@ fn supervise(callers: fn()) {
           expect mailbox.call(Requests, :reset(1)).phase == :guarding
           callers()
         },
-        () => run(settings, Clock.monotonic()),
+        () => run(Settings { ..settings, max_silence }, Clock.monotonic()),
       )
     },
   )
@@ -172,6 +173,32 @@ test "steady polling doesn't hold off the end of muting" {
     }
 
     expect Log.cycles == 1 and Log.trips == 2
+  }))
+}
+
+// The limit falls between two of the supervisor's looks for a hold-up. Timers go by milliseconds.
+test "the line trips as soon as a sensor is silent, while the others beat and the panel resets" {
+  simulate(() => supervise(700ms, () => {
+    last_sign = Clock.monotonic()
+    always(
+      () => Log.is_tripped or Clock.monotonic() - last_sign <= 700ms + 1ms,
+      () => {
+        _ = tasks.map(["A1", "A2", "B1", "B2", "beam1", "panel"], caller => {
+          for number in 2..6 {
+            _ = tasks.sleep(300ms)
+            _ = match caller {
+              "panel" => mailbox.call(Requests, :reset(number))
+              "beam1" => report(caller, 1, :clear)  // It's stuck on its number.
+              else => report(caller, number, :clear)
+            }
+          }
+        })
+      },
+    )
+
+    expect Log.trips == 2 and 700ms < Log.last_trip - last_sign <= 700ms + 1ms
+    expect mailbox.call(Requests, :sensors(1)).attention
+      == [Attention { sensor: :beam(1), problem: :silent }]
   }))
 }
 
