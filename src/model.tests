@@ -1,5 +1,5 @@
-// Compares the rules with a plain model, which is written from SPEC.md and NOTES.md and calls
-// nothing of the code's. It also shows what the claims don't: that nothing trips without a reason.
+// Compares the rules with a plain model, which is written from SPEC.md, NOTES.md and README.md
+// and calls nothing of the code's. It also shows that nothing trips without a reason.
 import ./curtain { Curtain, Settings }
 import ./sensors { Level, Reading, Sensor }
 
@@ -13,6 +13,8 @@ const max_stall = 8
 const max_gap = 1
 
 type Model {
+  max_silence: Int?,
+  last_signs: [Int; 6] = [0; 6],
   now: Int = 0,
   is_tripped: Bool = true,
   is_broken: [Bool; 6] = [false; 6],
@@ -26,6 +28,20 @@ type Model {
 
 fn Model.is_muted(self) -> Bool { not @is_tripped and @break_times.size == 4 }
 
+fn Model.problem(self, index: Index) -> Str? {
+  if @max_silence is some(limit) and @now - @last_signs[index] > limit { return "silent" }
+  if @is_broken[index] { "broken" } else { none }
+}
+
+fn Model.problems(self) -> List<(Sensor, Text)> {
+  var found = List<(Sensor, Text)>()
+  for index in 0..6 {
+    if @problem(index) is some(problem) { found.push((all_sensors[index], problem)) }
+  }
+
+  found
+}
+
 // The supervisor doesn't look at the clock meanwhile, so a long wait is a hold-up.
 fn Model.wait(edit self, seconds: Int) {
   @now += seconds
@@ -34,6 +50,7 @@ fn Model.wait(edit self, seconds: Int) {
     @refuses_until = @now + max_stall
   }
 
+  if @problems().any(((_, problem)) => problem == "silent") { @is_tripped = true }
   if @has_broken_beam and not @is_broken[4..].has(true) { @gap += seconds }
 
   waited = @now - (@break_times.last() else return)
@@ -46,6 +63,7 @@ fn Model.wait(edit self, seconds: Int) {
 fn Model.report(edit self, index: Index, number: Int, is_broken: Bool) {
   if number <= @numbers[index] { return }
   if number != @numbers[index] + 1 { @is_tripped = true }
+  if @now > @refuses_until { @last_signs[index] = @now }
 
   if index < 4 and is_broken != @is_broken[index] {
     if is_broken and index == @break_times.size {
@@ -74,7 +92,7 @@ fn Model.report(edit self, index: Index, number: Int, is_broken: Bool) {
 fn Model.reset(edit self, number: Int) {
   if number <= @resets { return }
   @resets = number
-  if not @is_broken.has(true) and @now > @refuses_until { @is_tripped = false }
+  if @problems().is_empty() and @now > @refuses_until { @is_tripped = false }
 }
 
 // From the last number used: an older one, a repeat, the next one or a skip.
@@ -82,7 +100,9 @@ type Offset = Int where -1 <= it <= 2
 type Seconds = Int where 0 <= it <= 9
 type LampCount = Int where 1 <= it <= 4
 
-// The last three do several things right, so that random steps get as far as muting.
+type Silence = Int where 1 <= it <= 12
+
+// The last four do several things right, so that random steps get as far as muting.
 type Step =
   | report(Index, Offset, Level)
   | reset(Offset)
@@ -90,10 +110,11 @@ type Step =
   | move_pallet_in(LampCount)
   | clear_lamps(LampCount)
   | restart_line
+  | beat_except(Index?)
 
-type Both { curtain: Curtain, model: Model = Model {} }
+type Both { curtain: Curtain, model: Model }
 
-fn Both.new() -> Both {
+fn Both.new(max_silence: Silence? = none) -> Both {
   settings = Settings {
     beams: 2,
     a2_window: 2s,
@@ -102,6 +123,7 @@ fn Both.new() -> Both {
     max_muting: 6s,
     max_stall: 8s,
     max_gap: 1s,
+    max_silence: max_silence.map(seconds => 1s * seconds),
   }
 
   var curtain = Curtain.new(settings, Clock.monotonic())
@@ -110,7 +132,7 @@ fn Both.new() -> Both {
   }
 
   _ = curtain.reset(1, curtain.now)
-  Both { curtain, model: Model { is_tripped: false } }
+  Both { curtain, model: Model { max_silence, is_tripped: false } }
 }
 
 fn Both.run(edit self, step: Step) {
@@ -136,15 +158,47 @@ fn Both.run(edit self, step: Step) {
 
       @run(:reset(1))
     }
+    :beat_except(quiet) => for index in 0..6 {
+      if index != quiet {
+        @run(:report(index, 1, if @model.is_broken[index] { :broken } else { :clear }))
+      }
+    }
   }
 
   expect (@curtain.phase is :tripped(_)) == @model.is_tripped
   expect (@curtain.phase is :muted(_)) == @model.is_muted()
 }
 
+// This is left out of `run`, since it looks at every beam that there could be.
+fn Both.compare_problems(self) {
+  listed = @curtain.needing_attention().map(item => (item.sensor, "{item.problem.name}"))
+  expect listed == @model.problems()
+}
+
 test "the rules agree with the model" (steps: List<Step>) {
   var both = Both.new()
   for step in steps { both.run(step) }
+
+  both.compare_problems()
+}
+
+test "they agree with a limit on silence" (max_silence: Silence, steps: List<Step>) {
+  var both = Both.new(max_silence)
+  for step in steps { both.run(step) }
+
+  both.compare_problems()
+}
+
+test "they agree on three rounds of heartbeats at every stage, around each limit" {
+  var both = Both.new(each(2, 9))
+  both.run(:move_pallet_in(each(1..=4)))
+  for _ in 0..3 {
+    both.run(:wait(each(2, 3, 9)))
+    both.run(:beat_except(each(none, some(5))))
+    both.run(:reset(1))
+  }
+
+  both.run(:restart_line)
 }
 
 test "they agree on every pace of a pallet" {
