@@ -96,26 +96,62 @@ fn pause_line(server: exec.Child, port: net.Port, panel_port: net.Port) {
   expect_reply(panel, "reset 4", "reset 4 ok guarding")
 }
 
-fn main() {
+// Every sensor reports once a second, for more than twice the limit, and then they all stop.
+fn beat_line(port: net.Port, panel_port: net.Port) {
+  (sensors, panel) = (connect(port), connect(panel_port))
+  began = Clock.monotonic()
+  for number in 0..8 {
+    state = if number == 0 { "tripped startup" } else { "guarding" }
+    report_lamps(sensors, number, "clear", state, state)
+    report_all_beams(port, number, "clear", state)
+    if number == 0 { expect_reply(panel, "reset 1", "reset 1 ok guarding") }
+    expect_reply(panel, "sensors 1", "sensors 1 ok guarding")
+    _ = tasks.sleep(began + 1s * (number + 1) - Clock.monotonic())
+  }
+
+  _ = tasks.sleep(3.1s)
+  expect_reply(
+    sensors,
+    "sensors 2",
+    "sensors 2 ok tripped silent A1:silent A2:silent B1:silent B2:silent beam1:silent"
+      + " beam2:silent beam3:silent beam4:silent beam5:silent beam6:silent more:4090",
+  )
+}
+
+fn start(flags: Str, log: Path) -> exec.Child {
   program = Env.get("PROGRAM") else panic("PROGRAM isn't set")
+  command = exec.any_program(program, flags.words().map(word => "{word}"))
+  :started(server) = exec.start(command, exec.Start { output: :pipe, error: :file(log, :truncate) })
+    else panic("the server didn't start")
+
+  if Exec.stream(server, :output)?.next() is none { panic("the server didn't start") }
+  server
+}
+
+fn stop(take server: exec.Child) {
+  if exec.stop(server, :term, 10s) is not :exited(0) { panic("the server didn't stop cleanly") }
+}
+
+fn main() {
   port = settings.port("PORT") else panic("PORT isn't set")
   panel_port = net.Port.of(port.number() + 1) else panic("PORT is too high")
   flags = "--sensors 127.0.0.1:{port} --panel 127.0.0.1:{panel_port} --beams {beams}"
     + " --a2-window 20s --b1-window 20s --b2-window 20s --max-muting 5s --max-stall 2s"
-  command = exec.any_program(program, flags.words().map(word => "{word}"))
-  :started(server) = exec.start(command, exec.Start {
-    output: :pipe,
-    error: :file("log", :truncate),
-  }) else panic("the server didn't start")
 
-  if Exec.stream(server, :output)?.next() is none { panic("the server didn't start") }
-
+  server = start(flags, "log")
   run_line(port, panel_port)
   pause_line(server, port, panel_port)
-  if exec.stop(server, :term, 10s) is not :exited(0) { panic("the server didn't stop cleanly") }
+  stop(server)
 
   log = io.read("log").utf8_lossy()
   if log.count(`"result":"passed"`) != pallets { panic("the log lacks some muting cycles") }
   if log.count(`"cause":"muting_timeout"`) != 1 { panic("the log lacks the trip") }
   if log.count(`"cause":"stalled"`) != 1 { panic("the log lacks the hold-up") }
+
+  beating_server = start("{flags} --max-silence 3s", "beating-log")
+  beat_line(port, panel_port)
+  stop(beating_server)
+  if io.read("beating-log").utf8_lossy().count(`"cause":"silent","sensor":"A1"`) != 1 {
+    panic("the log lacks the trip for silence")
+  }
 }
