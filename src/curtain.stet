@@ -343,8 +343,8 @@ pub fn Curtain.advance(edit self, now: MonotonicTime) {
   }
 
   is_stall = now - @now > @settings.max_stall
-  is_deadline_first = @time_to_deadline() <= @time_to_silence()
   silent = @longest_silent(now)
+  is_deadline_first = silent is none or @time_to_deadline() <= @time_to_silence()
   @now = now
   if is_stall { @stall_end = now }
 

@@ -431,3 +431,14 @@ test "a report just after a hold-up is no sign of life, even if it's its sensor'
   curtain.beat(beam)
   expect curtain.press(3) == :accepted
 }
+
+test "a window that's longer than `forever` still runs out" {
+  long_waits = Settings { ..settings, a2_window: forever * 2, max_stall: forever * 4 }
+  var curtain = Curtain.new(long_waits, Clock.monotonic())
+  curtain.set(all_labels, :clear)
+  expect curtain.press(1) == :accepted
+
+  curtain.set("A1", :broken)
+  curtain.wait(forever * 3)
+  expect curtain.phase == :tripped(:window_expired(:a2))
+}
