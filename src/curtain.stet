@@ -566,6 +566,16 @@ pub fn Curtain.needing_attention(self) -> List<Attention> {
 
   var found = List<Attention>()
   for position in 0..max_sensors {
+    invariant every item in found {
+      item.sensor.position() < position and @problem(item.sensor) == item.problem
+    }
+
+    invariant every other: Sensor {
+      if other.position() < position and @problem(other) is some(problem) {
+        found.has(Attention { sensor: other, problem })
+      }
+    }
+
     sensor = Sensor.at(position)
     if @problem(sensor) is some(problem) { found.push(Attention { sensor, problem }) }
   }

@@ -442,3 +442,26 @@ test "a window that's longer than `forever` still runs out" {
   curtain.wait(forever * 3)
   expect curtain.phase == :tripped(:window_expired(:a2))
 }
+
+test "the proof about good pallets covers one whose sensors report at the last instant" {
+  (lateness, passage) = each((0s, Passage.passed), (1us, Passage.sensor_died))
+
+  // Each second, every sensor reports.
+  round =
+    all_labels.words().map(label => (if label == "A1" { 1s } else { 0s }, sensor_named(label)))
+  var heartbeats = List<Heartbeat>(), steps = List<Step>()
+  for before in [Lamp.a1, :a2, :b1, :b1, :b2] {
+    for (pause, sensor) in round { heartbeats.push(Heartbeat { before, pause, sensor }) }
+  }
+
+  for (pause, sensor) in round {
+    steps.push(Step { pause, sensor, level: if sensor is :lamp(_) { :broken } else { :clear } })
+  }
+
+  for lamp in Lamp.all {
+    steps.push(Step { pause: 0s, sensor: :lamp(lamp), level: :clear })
+  }
+
+  pallet = Pallet { a1: 1s, a2: 1s, b1: 2s, b2: 1s, steps, heartbeats }
+  expect pass_pallet(running(max_silence: 1s - lateness), pallet) == passage
+}

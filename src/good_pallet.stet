@@ -8,14 +8,25 @@ pub type Pause = Duration where it >= 0s
 // What a sensor sees once B2 has broken, and how long that is after the step before.
 pub data Step { pause: Pause, sensor: Sensor, level: Level }
 
-// The pause before each lamp's break, and what follows.
-pub data Pallet { a1: Pause, a2: Pause, b1: Pause, b2: Pause, steps: List<Step> }
+// A heartbeat during the pause before a lamp's break, and how long that is after the report before.
+pub data Heartbeat { before: Lamp, pause: Pause, sensor: Sensor }
+
+// The pause before each lamp's break, and what follows. After B2, a heartbeat is a step too.
+pub data Pallet {
+  a1: Pause,
+  a2: Pause,
+  b1: Pause,
+  b2: Pause,
+  steps: List<Step>,
+  heartbeats: List<Heartbeat> = [],
+}
 
 pub type Passage =
   | passed       // It was muted from B2's break to the last clearing, and the curtain guards again.
   | still_muted  // The steps ended with the pallet at the lamps.
   | bad_pallet   // It was too slow, broke a lamp again, or left something in the curtain.
   | followed     // A beam broke after it had left the curtain, and that tripped the line.
+  | sensor_died  // A sensor went longer than `max_silence` without a report.
   | mishandled
 
 pub fn pass_pallet(take curtain: Curtain, pallet: Pallet) -> Passage {
@@ -28,10 +39,14 @@ pub fn pass_pallet(take curtain: Curtain, pallet: Pallet) -> Passage {
   if pallet.b1 > settings.b1_window { return :bad_pallet }
   if pallet.b2 > settings.b2_window { return :bad_pallet }
 
-  see(edit curtain, pallet.a1, :lamp(:a1), :broken)
-  see(edit curtain, pallet.a2, :lamp(:a2), :broken)
-  see(edit curtain, pallet.b1, :lamp(:b1), :broken)
-  see(edit curtain, pallet.b2, :lamp(:b2), :broken)
+  if not beat_until(edit curtain, :a1, pallet.a1, pallet.heartbeats) { return :sensor_died }
+  see(edit curtain, 0s, :lamp(:a1), :broken)
+  if not beat_until(edit curtain, :a2, pallet.a2, pallet.heartbeats) { return :sensor_died }
+  see(edit curtain, 0s, :lamp(:a2), :broken)
+  if not beat_until(edit curtain, :b1, pallet.b1, pallet.heartbeats) { return :sensor_died }
+  see(edit curtain, 0s, :lamp(:b1), :broken)
+  if not beat_until(edit curtain, :b2, pallet.b2, pallet.heartbeats) { return :sensor_died }
+  see(edit curtain, 0s, :lamp(:b2), :broken)
   prove curtain.phase == :muted(curtain.now) and curtain.last_clearing is none
   if curtain.phase is not :muted(_) { return :mishandled }
 
@@ -45,9 +60,14 @@ pub fn pass_pallet(take curtain: Curtain, pallet: Pallet) -> Passage {
     invariant gap_start == curtain.gap_start()
 
     had_beam = has_beam(broken)
+    prove every sensor, reading in curtain.readings {
+      reading.level is :clear or broken.has(sensor)
+    }
+
     prove had_beam == not curtain.are_beams_clear()
     elapsed += step.pause
     if elapsed >= settings.max_muting { return :bad_pallet }
+    if not keeps_reporting(curtain, curtain.now + step.pause) { return :sensor_died }
     if step.level is :clear {
       broken.swap_remove(step.sensor)
     } else if broken.add(step.sensor) and step.sensor is :lamp(_) {
@@ -56,6 +76,10 @@ pub fn pass_pallet(take curtain: Curtain, pallet: Pallet) -> Passage {
 
     see(edit curtain, step.pause, step.sensor, step.level)
     prove every sensor: Sensor { broken.has(sensor) == curtain.is_broken(sensor) }
+    prove every sensor, reading in curtain.readings {
+      reading.level is :clear or broken.has(sensor)
+    }
+
     prove has_beam(broken) == not curtain.are_beams_clear()
     if has_beam(broken) {
       if gap_start is some(start) and curtain.now - start > settings.max_gap {
@@ -84,8 +108,53 @@ pub fn pass_pallet(take curtain: Curtain, pallet: Pallet) -> Passage {
 
 fn has_beam(sensors: Set<Sensor>) -> Bool { sensors.any(sensor => sensor is :beam(_)) }
 
+// Whether every sensor's latest report will still be within `max_silence` at that time.
+fn keeps_reporting(curtain: Curtain, until: MonotonicTime) -> Bool {
+  require curtain.phase is not :tripped(_)
+
+  claim result == not curtain.has_silent_sensor(until)
+
+  limit = curtain.settings.max_silence else return true
+  curtain.signs.latest.all((_, at) => until - at <= limit)
+}
+
+// The pause before the lamp's break passes, with those of its heartbeats that fit in it. Returns
+// false if they're too few.
+fn beat_until(edit curtain: Curtain, lamp: Lamp, pause: Pause, heartbeats: [Heartbeat]) -> Bool {
+  proved require curtain.phase is :guarding
+    or (curtain.phase is :entering(_, deadline) and curtain.now + pause <= deadline)
+
+  claim curtain.settings == (old curtain).settings
+  claim if result {
+    curtain.now == (old curtain).now + pause and curtain.phase == (old curtain).phase
+  }
+
+  end = curtain.now + pause
+  for heartbeat in heartbeats {
+    invariant curtain.settings == (old curtain).settings
+    invariant curtain.now <= end and curtain.phase == (old curtain).phase
+
+    if heartbeat.before != lamp or curtain.now + heartbeat.pause > end { continue }
+    if not keeps_reporting(curtain, curtain.now + heartbeat.pause) { return false }
+
+    see(
+      edit curtain,
+      heartbeat.pause,
+      heartbeat.sensor,
+      curtain.level(heartbeat.sensor) else :clear,
+    )
+  }
+
+  if not keeps_reporting(curtain, end) { return false }
+
+  sleep_until(edit curtain, end)
+  true
+}
+
 // After the pause, the sensor reports the level under its next number.
 fn see(edit curtain: Curtain, pause: Pause, sensor: Sensor, level: Level) {
+  proved require not curtain.has_silent_sensor(curtain.now + pause)
+
   claim every other: Sensor {
     curtain.is_broken(other)
       == if other == sensor { level is :broken } else { (old curtain).is_broken(other) }
@@ -104,6 +173,15 @@ fn see(edit curtain: Curtain, pause: Pause, sensor: Sensor, level: Level) {
         curtain.phase == :entering(:b2, curtain.now + curtain.settings.b2_window)
       (:entering(:b2, deadline), :lamp(:b2)) if curtain.now <= deadline =>
         curtain.phase == :muted(curtain.now) and curtain.last_clearing is none
+      else => true
+    }
+  }
+
+  // A heartbeat changes nothing on the way there.
+  claim if (old curtain).is_broken(sensor) == (level is :broken) {
+    match (old curtain).phase {
+      :guarding => curtain.phase is :guarding
+      :entering(_, deadline) if curtain.now <= deadline => curtain.phase == (old curtain).phase
       else => true
     }
   }
@@ -140,6 +218,7 @@ fn see(edit curtain: Curtain, pause: Pause, sensor: Sensor, level: Level) {
 // Time passes as it does for a supervisor that isn't held up.
 fn sleep_until(edit curtain: Curtain, end: MonotonicTime) {
   require end >= curtain.now
+  proved require not curtain.has_silent_sensor(end)
 
   claim curtain.now == end and is_only_later(curtain, old curtain)
 
@@ -160,6 +239,7 @@ spec fn is_only_later(curtain: Curtain, earlier: Curtain) -> Bool {
 
   curtain.settings == earlier.settings
     and identical(curtain.readings, earlier.readings)
+    and identical(curtain.signs, earlier.signs)
     and curtain.last_clearing == earlier.last_clearing
     and if is_in_time { curtain.phase == earlier.phase }
 }

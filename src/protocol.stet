@@ -55,7 +55,7 @@ pub fn format_reply(request: Request, answer: Answer) -> Text {
 
   // The cause ends the reply, unless a list of sensors follows it.
   claim if answer.phase is :tripped(cause) {
-    if request is :sensors(_) and not answer.attention.is_empty() {
+    if (request, answer.outcome) is (:sensors(_), :accepted) and not answer.attention.is_empty() {
       result.words().get(4) == cause.name
     } else {
       result.ends_with(" tripped {cause.name}\n")
@@ -76,25 +76,43 @@ pub fn format_reply(request: Request, answer: Answer) -> Text {
 
   number = request.number()
   state = line_state(answer.phase)
-  list: Text = if request is :sensors(_) { sensor_list(answer.attention) } else { "" }
   match answer.outcome {
-    :accepted => "{name} {number} ok {state}{list}\n"
-    :ignored(highest) => "{name} {highest} ignored {state}{list}\n"
-    :refused(_) => "{name} {number} refused {state}{list}\n"
+    :accepted if request is :sensors(_) and not answer.attention.is_empty() =>
+      format_list_reply(number, answer.phase, sensor_list(answer.attention))
+    :accepted => "{name} {number} ok {state}\n"
+    :ignored(highest) => "{name} {highest} ignored {state}\n"
+    :refused(_) => "{name} {number} refused {state}\n"
   }
+}
+
+fn format_list_reply(number: SequenceNumber, phase: Phase, list: Str) -> Text {
+  claim result.words().get(3) == line_state(phase).words().get(0)
+  claim if phase is :tripped(cause) { result.words().get(4) == cause.name }
+
+  state = line_state(phase)
+  rest = "{state} {list}\n"
+  prove rest.word_list() == state.word_list() + "{list}\n".word_list()
+  head = "sensors {number} ok"
+  prove head.word_list().size == 3
+  reply = "{head} {rest}"
+  prove reply.word_list() == head.word_list() + rest.word_list()
+  reply
 }
 
 fn sensor_list(attention: [Attention]) -> Text {
-  var list = ""
-  for item in attention.first_items(max_listed_sensors) {
-    list.add(" {item.sensor.label()}:{item.problem.name}")
-  }
-
-  if attention.size > max_listed_sensors { list.add(" more:{attention.size - max_listed_sensors}") }
-  list
+  listed = attention.first_items(max_listed_sensors)
+  var words = listed.map(item => "{item.sensor.label()}:{item.problem.name}")
+  if attention.size > listed.size { words.push("more:{attention.size - listed.size}") }
+  words.join(" ")
 }
 
 fn line_state(phase: Phase) -> Text {
+  claim match phase {
+    :guarding | :entering(_, _) => result.words().get(0) == "guarding"
+    :muted(_) => result.words().get(0) == "muted"
+    :tripped(cause) => result.words().get(0) == "tripped" and result.words().get(1) == cause.name
+  }
+
   match phase {
     :guarding | :entering(_, _) => "guarding"
     :muted(_) => "muted"

@@ -1,17 +1,20 @@
 // Each sensor's latest sign of life. The oldest is needed for every request, and a large curtain
 // sends thousands a second, so they're also kept in order of age.
-import sorted { SortedMap }
 import ./sensors { Position, Sensor }
 
 pub data Sign { sensor: Sensor, at: MonotonicTime }
 
 pub type Signs {
   pub readonly latest: Map<Sensor, MonotonicTime> = Map(),
-  by_age: SortedMap<(MonotonicTime, Position), ()> = SortedMap.new(),
+
+  // It's a list since a SortedMap's `put` can't be proved never to panic.
+  by_age: List<(MonotonicTime, Position)> = [],
 }
-  claim @by_age.is_valid()
+  claim every i in 0..@by_age.size {
+    every j in i + 1..@by_age.size { @by_age[i] < @by_age[j] }
+  }
   claim every sensor, at in @latest { @by_age.has((at, sensor.position())) }
-  claim every entry in @by_age.entries() { @latest.get(Sensor.at(entry.key.1)) == entry.key.0 }
+  claim every entry in @by_age { @latest.get(Sensor.at(entry.1)) == entry.0 }
 
 pub fn Signs.new() -> Signs {
   claim result.latest.is_empty()
@@ -20,13 +23,18 @@ pub fn Signs.new() -> Signs {
 }
 
 pub fn Signs.note(edit self, sensor: Sensor, at: MonotonicTime) {
+  claim never panics
   claim @latest.get(sensor) == at
   claim every other: Sensor {
     other == sensor or @latest.get(other) == (old @latest).get(other)
   }
 
-  if @latest.put(sensor, at) is some(earlier) { _ = @by_age.remove((earlier, sensor.position())) }
-  _ = @by_age.put((at, sensor.position()), ())
+  position = sensor.position()
+  if @latest.put(sensor, at) is some(earlier) {
+    @by_age.remove(@by_age.partition_point(entry => entry < (earlier, position)))
+  }
+
+  @by_age.insert(@by_age.partition_point(entry => entry < (at, position)), (at, position))
 }
 
 // On a tie, it's that of the first sensor in their order.
@@ -39,6 +47,6 @@ pub fn Signs.oldest(self) -> Sign? {
       })
   }
 
-  (at, position) = (try @by_age.first()).key
+  (at, position) = try @by_age.first()
   Sign { sensor: Sensor.at(position), at }
 }
