@@ -34,6 +34,7 @@ None.
 - No report is a sign of life while resets are refused for a hold-up. A sensor whose first report comes then is silent at once.
 - A sensor falls silent one microsecond after `--max-silence`. If a window or the maximum is over by that same microsecond, it's the cause of the trip.
 - Of several silent sensors, a trip names the one silent longest, and on a tie the first of A1, A2, B1, B2 and then the beams by number.
+- A sensor that was healthy through a hold-up can be silent after it, until its next heartbeat.
 - `sensors` lists only sensors, so just after a hold-up a reset can be refused while the list is empty.
 - A beam above `--beams` needn't report before a reset, but once it does, it counts like any other.
 - A refused reset uses up its number, so the panel has to be pressed again. A reset while the line isn't tripped does nothing else.
