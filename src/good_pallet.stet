@@ -131,9 +131,6 @@ fn beat_until(edit curtain: Curtain, lamp: Lamp, pause: Pause, heartbeats: [Hear
 
   end = curtain.now + pause
   for heartbeat in heartbeats {
-    invariant curtain.settings == (old curtain).settings
-    invariant curtain.now <= end and curtain.phase == (old curtain).phase
-
     if heartbeat.before != lamp or curtain.now + heartbeat.pause > end { continue }
     if not keeps_reporting(curtain, curtain.now + heartbeat.pause) { return false }
 
@@ -211,6 +208,7 @@ fn see(edit curtain: Curtain, pause: Pause, sensor: Sensor, level: Level) {
   }
 
   sleep_until(edit curtain, curtain.now + pause)
+  prove curtain.gap_start() == (old curtain).gap_start()
   number = (curtain.readings.get(sensor)?.number else 0) + 1
   _ = curtain.report(sensor, Reading { number, level }, curtain.now)
 }

@@ -89,14 +89,10 @@ fn format_list_reply(number: SequenceNumber, phase: Phase, list: Str) -> Text {
   claim result.words().get(3) == line_state(phase).words().get(0)
   claim if phase is :tripped(cause) { result.words().get(4) == cause.name }
 
-  state = line_state(phase)
-  rest = "{state} {list}\n"
-  prove rest.word_list() == state.word_list() + "{list}\n".word_list()
   head = "sensors {number} ok"
   prove head.word_list().size == 3
-  reply = "{head} {rest}"
-  prove reply.word_list() == head.word_list() + rest.word_list()
-  reply
+  rest = "{line_state(phase)} {list}\n"
+  "{head} {rest}"
 }
 
 fn sensor_list(attention: [Attention]) -> Text {
