@@ -2,7 +2,8 @@
 
 ## Open questions
 
-None.
+- Should staff be able to forget a beam whose latest report is `broken`? The ticket has any beam above `--beams` forgotten, but a reset could then restart the line with someone in a real beam, against rule 3. So that `forget` is refused, even if the beam is silent too. After a stray `broken`, the beam has to report clear first.
+- Should `forget` drop the beam's sequence number too? A late copy of the stray report would then bring the beam back and stop the line, against rule 4. So the number is kept, and a beam that's plugged in again has to go on from it, like any sensor that restarts.
 
 ## Rules that must always hold
 
@@ -18,7 +19,9 @@ None.
 10. A supervisor that can no longer hear the beams stops answering.
 11. Nothing that waited through a hold-up of more than `--max-stall` starts muting, clears a trip or counts as a sign of life.
 12. Once a pallet has left the curtain, a beam break trips the line, muted or not.
-13. With `--max-silence`, the line never runs while a lamp or beam is silent.
+13. With `--max-silence`, the line never runs while a lamp or beam is silent. A forgotten beam isn't silent.
+14. A `forget` never clears a trip by itself.
+15. No lamp, and no beam up to `--beams`, is ever forgotten.
 
 ## Other rules
 
@@ -36,12 +39,15 @@ None.
 - Of several silent sensors, a trip names the one silent longest, and on a tie the first of A1, A2, B1, B2 and then the beams by number.
 - A sensor that was healthy through a hold-up can be silent after it, until its next heartbeat.
 - `sensors` lists only sensors, so just after a hold-up a reset can be refused while the list is empty.
-- A beam above `--beams` needn't report before a reset, but once it does, it counts like any other.
-- A refused reset uses up its number, so the panel has to be pressed again. A reset while the line isn't tripped does nothing else.
+- A beam above `--beams` needn't report before a reset, but once it does, it counts like any other until it's forgotten.
+- A forgotten beam counts again from its next newly numbered report. If that skips a number, it trips as `missed_event`, since what it skipped may have been a break.
+- A `forget` works whether the line is running, muted or tripped, and even just after a hold-up. A beam that comes back while resets are refused for one is silent at once.
+- A refused reset or `forget` uses up its number, so the panel has to be pressed again. A reset while the line isn't tripped does nothing else.
 - A trip keeps its first cause, and later faults aren't logged as trips until it's reset.
 - A datagram that's unreadable, too long or on the wrong port gets no reply and changes nothing.
 - A reply that can't be sent within 1 ms is dropped, so each holds up the datagrams behind it for no longer than that.
 - If either socket fails, the supervisor logs a `shutdown` trip, stops answering on both ports and exits with 1.
 - Unreadable datagrams, those on the wrong port and older numbers are logged as `datagram ignored`, at most once a second for each port.
 - A refused reset is logged as `reset refused`, at most once a second. The line has `"reason":"stalled"` just after a hold-up, even if a sensor is broken too, and otherwise a sensor that held it off, with `"reason":"silent"` if that one is silent.
+- Each `forget` that makes a beam stop counting is logged as `beam forgotten`, however close together they come. One with an older number is logged as `datagram ignored`, as a reset is, and no other is logged.
 - A muting cycle that's cut off by a crash, or by a signal such as SIGHUP, has a start in the log but no end.
