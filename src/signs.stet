@@ -37,6 +37,17 @@ pub fn Signs.note(edit self, sensor: Sensor, at: MonotonicTime) {
   @by_age.insert(@by_age.partition_point(entry => entry < (at, position)), (at, position))
 }
 
+pub fn Signs.remove(edit self, sensor: Sensor) {
+  claim never panics
+  claim not @latest.has(sensor)
+  claim every other: Sensor {
+    other == sensor or @latest.get(other) == (old @latest).get(other)
+  }
+
+  at = @latest.swap_remove(sensor) else return
+  @by_age.remove(@by_age.partition_point(entry => entry < (at, sensor.position())))
+}
+
 // On a tie, it's that of the first sensor in their order.
 pub fn Signs.oldest(self) -> Sign? {
   claim (result is none) == @latest.is_empty()
