@@ -21,6 +21,14 @@ pub data Settings {
 // How often to look for a hold-up. One of half the limit then leaves a quarter for a late timer.
 pub fn Settings.check_interval(self) -> Duration { max(@max_stall / 4, 1us) }
 
+// Whether the line can't run without this sensor.
+fn Settings.requires(self, sensor: Sensor) -> Bool {
+  match sensor {
+    :lamp(_) => true
+    :beam(number) => number <= @beams
+  }
+}
+
 // Why the line tripped.
 pub type Cause =
   | startup
@@ -41,17 +49,19 @@ pub type Phase =
   | muted(since: MonotonicTime)
   | tripped(Cause)
 
-// What became of a sensor's report or of a reset.
+// What became of a sensor's report, or of a request from the panel.
 pub type Outcome =
   | accepted
+  | forgot(Sensor)                    // It was accepted, and the beam has just stopped counting.
   | ignored(highest: SequenceNumber)  // Its number was a repeat, or older.
   | refused(Blocker)
 
-// What held off a reset.
+// What held off a reset or a `forget`.
 pub type Blocker =
   | sensor(Sensor)  // It wasn't known to be clear.
   | silent(Sensor)  // It was silent, whatever its level.
   | stall           // It, or a report that's still to come, may have waited through a hold-up.
+  | unforgettable   // A `forget` named a lamp, a configured beam or a broken one.
 
 // Why a sensor would hold off a reset.
 pub type Problem = unheard | silent | broken
@@ -70,8 +80,12 @@ pub type Curtain {
   // that too low a setting can't hide a break.
   readings: Map<Sensor, Reading> = Map(),
   signs: Signs = Signs(),
-  last_reset: SequenceNumber? = none,
-  stall_end: MonotonicTime? = none,  // When the latest hold-up of more than `max_stall` ended.
+
+  // These beams don't count until they report again. They keep their readings, so that a late copy
+  // of a report is still known for a repeat.
+  forgotten: Set<Sensor> = Set(),
+  panel_number: SequenceNumber? = none,  // The highest of its resets and its forgets.
+  stall_end: MonotonicTime? = none,      // When the latest hold-up of more than `max_stall` ended.
 
   // While it's muted, when a broken beam last cleared in this cycle.
   last_clearing: MonotonicTime? = none,
@@ -105,6 +119,15 @@ pub type Curtain {
 
   // A sign of life comes from a report, and is never dated ahead.
   claim every sensor, at in @signs.latest { @readings.has(sensor) and at <= @now }
+
+  // No lamp, configured beam or broken beam is ever forgotten. One that is has no sign of life left
+  // to run out.
+  claim every sensor in @forgotten {
+    sensor is :beam(number)
+      and number > @settings.beams
+      and @readings.get(sensor)?.level == :clear
+      and not @signs.latest.has(sensor)
+  }
 
   // Until muting starts, the lamps that are broken are just those before the awaited one.
   claim if @phase is :guarding { @is_next(:a1) }
@@ -142,17 +165,19 @@ pub type Curtain {
   // Only a report changes a reading or is a sign of life, and only the clock moves the time.
   claim every method except [report] {
     identical(@readings, old @readings)
-      and identical(@signs, old @signs)
       and @lamp_changes == old @lamp_changes
       and @last_clearing == old @last_clearing
+  }
+  claim every method except [report, forget] {
+    identical(@signs, old @signs) and identical(@forgotten, old @forgotten)
   }
   claim every method except [advance] { @now == old @now }
 
   // The time never goes back.
   claim every method { @now >= old @now }
 
-  // Only a reset clears a trip, or uses up the panel's numbers.
-  claim every method except [reset] { @last_reset == old @last_reset }
+  // Only the panel uses up its numbers, and only a reset clears a trip.
+  claim every method except [reset, forget] { @panel_number == old @panel_number }
   claim every method except [reset] {
     if old @phase is :tripped(_) { @phase == old @phase }
   }
@@ -198,10 +223,15 @@ spec fn Curtain.is_all_clear(self) -> Bool {
   @has_heard_all() and (every _, reading in @readings { reading.level is :clear })
 }
 
-// It has reported, but has given no sign of life within `max_silence` of that time.
+// It has reported since it was last forgotten, if it ever was.
+spec fn Curtain.counts(self, sensor: Sensor) -> Bool {
+  @readings.has(sensor) and not @forgotten.has(sensor)
+}
+
+// It counts, but has given no sign of life within `max_silence` of that time.
 spec fn Curtain.is_silent_at(self, sensor: Sensor, time: MonotonicTime) -> Bool {
   @settings.max_silence is some(limit)
-    and @readings.has(sensor)
+    and @counts(sensor)
     and not (@signs.latest.get(sensor) is some(at) and time - at <= limit)
 }
 
@@ -422,6 +452,12 @@ pub fn Curtain.report(
     other == sensor or @readings.get(other) == (old @readings).get(other)
   }
 
+  // A forgotten beam counts again from its next newly numbered report, and only from that.
+  claim every other: Sensor {
+    @forgotten.has(other)
+      == ((old @forgotten).has(other) and not (other == sensor and result is :accepted))
+  }
+
   // A newly numbered report is a sign of life, from its own sensor alone, unless it comes while
   // resets are refused for a hold-up.
   spec is_sign =
@@ -494,6 +530,7 @@ pub fn Curtain.report(
   }
 
   @readings[sensor] = reading
+  @forgotten.swap_remove(sensor)
   if is_sign_of_life { @signs.note(sensor, @now) }
   :accepted
 }
@@ -505,11 +542,11 @@ pub fn Curtain.reset(edit self, number: SequenceNumber, heard_until: MonotonicTi
   // no sensor is silent, no hold-up has just ended, and nothing that waited through one is still to
   // be handled.
   spec is_too_soon = (old self).is_too_soon(heard_until)
-  claim if old @last_reset is some(last) and number <= last {
+  claim if old @panel_number is some(last) and number <= last {
     result == :ignored(last) and identical(self, old self)
   } else {
-    result is not :ignored(_)
-      and @last_reset == number
+    result is :accepted | :refused(_)
+      and @panel_number == number
       and @phase
         == if old @phase is :tripped(_)
             and @is_all_clear()
@@ -530,18 +567,65 @@ pub fn Curtain.reset(edit self, number: SequenceNumber, heard_until: MonotonicTi
         and @readings.get(sensor)?.level != :clear
         and not @is_silent_at(sensor, @now)
       :silent(sensor) => not is_too_soon and @is_silent_at(sensor, @now)
+      :unforgettable => false
     }
   }
 
-  if @last_reset is some(last) and number <= last { return :ignored(last) }
+  if @panel_number is some(last) and number <= last { return :ignored(last) }
 
-  @last_reset = number
+  @panel_number = number
   if @phase is not :tripped(_) { return :accepted }
   if @is_recovering(heard_until) { return :refused(:stall) }
   if @reset_blocker() is some(blocker) { return :refused(blocker) }
 
   @phase = :guarding
   :accepted
+}
+
+// A broken beam can't be forgotten, since it may be a real one with someone in it, and a reset
+// would then restart the line.
+pub fn Curtain.forget(edit self, number: SequenceNumber, sensor: Sensor) -> Outcome {
+  // A repeated or older number changes nothing. Any other is used up, even by a refusal.
+  spec is_spare = sensor is :beam(beam) and beam > (old @settings).beams
+  claim if old @panel_number is some(last) and number <= last {
+    result == :ignored(last) and identical(self, old self)
+  } else {
+    @panel_number == number
+      and if not is_spare or (old self).is_broken(sensor) {
+        result is :refused(:unforgettable)
+      } else if (old self).counts(sensor) {
+        result == :forgot(sensor)
+      } else {
+        result is :accepted
+      }
+  }
+
+  // It forgets no other sensor, and gives none a sign of life.
+  claim every other: Sensor {
+    result == :forgot(other)
+      or (@forgotten.has(other) == (old @forgotten).has(other)
+        and @signs.latest.get(other) == (old @signs).latest.get(other))
+  }
+
+  // After an `ok`, the beam isn't listed, doesn't hold off a reset and never falls silent.
+  claim if result is :accepted | :forgot(_) {
+    not @counts(sensor)
+      and @problem(sensor) is none
+      and (every time: MonotonicTime { not @is_silent_at(sensor, time) })
+  }
+
+  // It never clears a trip, or starts or ends muting.
+  claim @phase == old @phase
+
+  if @panel_number is some(last) and number <= last { return :ignored(last) }
+
+  @panel_number = number
+  if @settings.requires(sensor) or @level(sensor) == :broken { return :refused(:unforgettable) }
+  if not @readings.has(sensor) or @forgotten.has(sensor) { return :accepted }
+
+  @forgotten.add(sensor)
+  @signs.remove(sensor)
+  :forgot(sensor)
 }
 
 pub fn Curtain.shut_down(edit self) {
@@ -594,17 +678,14 @@ fn Curtain.problem(self, sensor: Sensor) -> Problem? {
       and not @is_silent_at(sensor, @now)
   }
 
-  level = @level(sensor) else {
-    return if sensor is :beam(number) and number > @settings.beams { none } else { :unheard }
-  }
-
+  level = @level(sensor) else return if @settings.requires(sensor) { :unheard } else { none }
   if @is_silent(sensor) { :silent } else if level is :broken { :broken } else { none }
 }
 
 // Only for a sensor that has reported.
 fn Curtain.is_silent(self, sensor: Sensor) -> Bool {
   limit = @settings.max_silence else return false
-  at = @signs.latest.get(sensor) else return true
+  at = @signs.latest.get(sensor) else return not @forgotten.has(sensor)
   @now - at > limit
 }
 

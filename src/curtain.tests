@@ -465,3 +465,123 @@ test "the proof about good pallets covers one whose sensors report at the last i
   pallet = Pallet { a1: 1s, a2: 1s, b1: 2s, b2: 1s, steps, heartbeats }
   expect pass_pallet(running(max_silence: 1s - lateness), pallet) == passage
 }
+
+// A running line, on which beam3 has reported under the number 1 and been forgotten by number 2.
+fn with_forgotten_beam(max_silence: TimeLimit? = 2s) -> Curtain {
+  var curtain = running(max_silence)
+  curtain.set("beam3", :clear)
+  expect curtain.forget(2, :beam(3)) == :forgot(:beam(3))
+  curtain
+}
+
+test "a forgotten beam doesn't fall silent, and the others still do" {
+  var curtain = with_forgotten_beam()
+  curtain.set("beam4", :clear)
+  curtain.wait(2s)
+  curtain.beat("{all_labels} beam4")
+  curtain.wait(2s)
+  curtain.beat()
+  expect curtain.phase == :guarding and curtain.needing_attention().is_empty()
+
+  curtain.wait(1us)
+  expect curtain.phase == :tripped(:silent(:beam(4)))
+}
+
+test "forgetting a silent beam leaves the trip for a reset to clear" {
+  var curtain = running(max_silence: 2s)
+  curtain.set("beam3", :clear)
+  curtain.wait(3s)
+  curtain.beat()
+  expect curtain.press(2) == :refused(:silent(:beam(3)))
+  expect curtain.forget(3, :beam(3)) == :forgot(:beam(3))
+  expect curtain.phase is :tripped(:silent(_)) and curtain.needing_attention().is_empty()
+  expect curtain.press(4) == :accepted and curtain.phase == :guarding
+}
+
+test "a lamp or a configured beam can't be forgotten, heard or not, and the number is used up" {
+  sensor = sensor_named(each("A1", "A2", "B1", "B2", "beam1", "beam2"))
+  var curtain = if each(false, true) { running() } else { Curtain(settings, Clock.monotonic()) }
+  expect curtain.forget(5, sensor) == :refused(:unforgettable)
+  expect curtain.press(5) == :ignored(5)
+}
+
+test "a broken beam can't be forgotten until it clears, even once it's silent" {
+  var curtain = running(each(none, some(2s)))
+  curtain.set("beam3", :broken)
+  curtain.wait(each(0s, 3s))
+  curtain.beat()
+  expect curtain.forget(2, :beam(3)) == :refused(:unforgettable)
+  expect curtain.press(3) is :refused(:sensor(:beam(3)) | :silent(:beam(3)))
+
+  curtain.set("beam3", :clear)
+  expect curtain.forget(4, :beam(3)) == :forgot(:beam(3))
+}
+
+test "a `forget` during muting hides neither someone in the curtain nor a follower" {
+  var curtain = muted()
+  curtain.set("beam3", :broken)
+
+  var lingering = copy curtain
+  expect lingering.forget(2, :beam(3)) == :refused(:unforgettable)
+  lingering.set("A1 A2 B1 B2", :clear)
+  expect lingering.phase == :tripped(:beam_broken(:beam(3)))
+
+  curtain.set("beam3", :clear)
+  expect curtain.forget(2, :beam(3)) == :forgot(:beam(3))
+  curtain.wait(3s)
+  curtain.set("beam1", :broken)
+  expect curtain.phase == :tripped(:followed(:beam(1)))
+}
+
+test "a beam that's unheard or already forgotten needs no forgetting, and may start at any number" {
+  var curtain = with_forgotten_beam(each(none, some(2s)))
+  expect curtain.forget(3, :beam(each(3, 4096))) == :accepted
+  expect curtain.hear(:beam(4096), Reading { number: 0, level: :clear }) == :accepted
+  expect curtain.forget(4, :beam(4096)) == :forgot(:beam(4096))
+}
+
+test "resets and forgets share one sequence" {
+  var curtain = running()
+  curtain.set("beam3", :clear)
+  expect curtain.forget(each(0, 1), sensor_named(each("A1", "beam3"))) == :ignored(1)
+  expect curtain.forget(7, :beam(3)) == :forgot(:beam(3))
+  expect curtain.press(each(6, 7)) == :ignored(7)
+}
+
+test "a repeated or older number doesn't bring a forgotten beam back" {
+  var curtain = with_forgotten_beam()
+  expect curtain.hear(:beam(3), Reading { number: each(0, 1), level: each(Level.all) })
+    == :ignored(1)
+
+  for _ in 0..2 {
+    curtain.wait(2s)
+    curtain.beat()
+  }
+
+  expect curtain.phase == :guarding
+}
+
+test "a forgotten beam that reports again can break, skip a number or fall silent" {
+  (number, level, cause) = each(
+    (2, Level.broken, Cause.beam_broken(:beam(3))),
+    (3, Level.clear, Cause.missed_event(:beam(3))),
+    (2, Level.clear, Cause.silent(:beam(3))),
+  )
+  var curtain = with_forgotten_beam()
+  expect curtain.hear(:beam(3), Reading { number, level }) == :accepted
+  for _ in 0..2 {
+    curtain.wait(2s)
+    curtain.beat()
+  }
+
+  expect curtain.phase == :tripped(cause) and curtain.press(3) == :refused(:silent(:beam(3)))
+}
+
+test "a forgotten beam that comes back just after a hold-up is silent, and can be forgotten again" {
+  var curtain = with_forgotten_beam(max_silence: 1h)
+  curtain.wait(1m)
+  curtain.set("beam3", :clear)
+  expect curtain.needing_attention() == [Attention { sensor: :beam(3), problem: :silent }]
+  expect curtain.forget(3, :beam(3)) == :forgot(:beam(3))
+  expect curtain.needing_attention().is_empty() and curtain.press(4) == :refused(:stall)
+}

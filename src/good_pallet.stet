@@ -238,6 +238,7 @@ spec fn is_only_later(curtain: Curtain, earlier: Curtain) -> Bool {
   curtain.settings == earlier.settings
     and identical(curtain.readings, earlier.readings)
     and identical(curtain.signs, earlier.signs)
+    and identical(curtain.forgotten, earlier.forgotten)
     and curtain.last_clearing == earlier.last_clearing
     and if is_in_time { curtain.phase == earlier.phase }
 }
