@@ -1,4 +1,4 @@
-// What commissioning staff read afterwards: every muting cycle, every trip and every reset.
+// What commissioning staff read afterwards: every muting cycle, trip, reset and forgotten beam.
 import logging
 import ./curtain { Cause, Curtain, Phase }
 import ./sensors { Sensor }
@@ -50,6 +50,10 @@ pub fn record_change(before: Phase, state: Curtain) {
     :tripped(cause) => record_trip(cause)
     :guarding | :entering(_, _) => {}
   }
+}
+
+pub fn record_forgotten(beam: Sensor) {
+  logging.warn("beam forgotten", [("sensor", "{beam.label()}")])
 }
 
 fn record_muting_start() { logging.info("muting started") }

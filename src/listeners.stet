@@ -14,6 +14,7 @@ const reply_timeout = 1ms
 table is_allowed(listener: Listener, request: Request) -> Bool {
   :sensors | :report(_, _) => true
   :panel   | :reset(_)     => true
+  :panel   | :forget(_, _) => true
   _        | :status(_)    => true
   _        | :sensors(_)   => true
   _        | _             => false
@@ -57,7 +58,7 @@ pub fn serve(listener: Listener, socket: net.Socket, settings: Settings) {
   claim before mailbox.call<Request, Answer>(_, request) {
     last protocol.parse_request returned parsed and parsed == request and match request {
       :report(_, _) => listener is :sensors
-      :reset(_) => listener is :panel
+      :reset(_) | :forget(_, _) => listener is :panel
       :status(_) | :sensors(_) => true
     }
   }

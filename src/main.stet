@@ -75,8 +75,13 @@ fn serve(
   panel_socket: net.Socket,
 ) {
   // A flood of datagrams mustn't crowd the trips out of the log. So each line is either for a
-  // change of phase, or is a warning, whose pace is limited.
-  claim never uses Log except [journal.record_start, journal.record_change, listeners.Warnings.warn]
+  // change of phase or a forgotten beam, or is a warning whose pace is limited.
+  claim never uses Log except [
+    journal.record_start,
+    journal.record_change,
+    journal.record_forgotten,
+    listeners.Warnings.warn,
+  ]
 
   tasks.cancel_when(
     () => supervisor.run(settings, began),

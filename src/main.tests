@@ -886,7 +886,13 @@ fn Device.expect_ignored(self, datagram: Str) {
   expect @reply().words().get(2) == "ignored"
 }
 
-test "a slow pallet, and sensors that die or stick, one after another on README.md's settings" {
+// The sensors go on beating while the device waits.
+fn Plant.expect_no_reply(edit self, device: Device, datagram: Str) {
+  device.post(datagram)
+  expect tasks.all(() => @run(1s), () => device.reply()).1 == ""
+}
+
+test "a slow pallet, sensors that die or stick, and a stray beam, in turn on README.md's settings" {
   with_server(() => {
     restart_with("{readme_flags} --max-silence 1s")
     (sensors, panel) = (Device(8090), Device(8091))
@@ -979,5 +985,72 @@ test "a slow pallet, and sensors that die or stick, one after another on README.
     plant.set("beam2", "clear")
     plant.run(100ms)
     panel.expect_replies("reset 7", "ok guarding")
+
+    // A stray report stops the line.
+    sensors.expect_replies("beam9 1 clear", "ok guarding")
+    plant.run(1.3s)
+    sensors.expect_replies("sensors 9", "ok tripped silent beam9:silent")
+    panel.expect_replies("reset 8", "refused tripped silent")
+
+    // Staff forget its beam, which only the panel can do.
+    plant.expect_no_reply(sensors, "forget 9 beam9")
+    since = checkpoint()
+    panel.expect_replies("forget 9 beam9", "ok tripped silent")
+    expect logged(since) == ["beam forgotten sensor:beam9"]
+    expect since.was_logged(`"level":"warn","msg":"beam forgotten"`)
+    sensors.expect_replies("sensors 10", "ok tripped silent")
+
+    // The line can be reset, and keeps running.
+    panel.expect_replies("reset 9", "ignored tripped silent")
+    panel.expect_replies("reset 10", "ok guarding")
+    plant.run(2s)
+    sensors.expect_replies("status 3", "ok guarding")
+
+    // Sensors that can't be forgotten, or needn't be.
+    since = checkpoint()
+    panel.expect_replies("forget 11 beam2, forget 12 A1", "refused guarding")
+    panel.expect_replies("forget 13 beam7, forget 14 beam9", "ok guarding")
+    expect logged(since).is_empty()
+    for datagram in ["forget 15", "forget 15 beam4097"] { plant.expect_no_reply(panel, datagram) }
+
+    // The beam comes back, and a late copy of the first `forget` does nothing.
+    sensors.expect_replies("beam9 2 clear", "ok guarding")
+    plant.run(1.3s)
+    panel.post("forget 9 beam9")
+    expect panel.reply() == "forget 14 ignored tripped silent"
+    sensors.expect_replies("sensors 11", "ok tripped silent beam9:silent")
+    panel.expect_replies("forget 15 beam9", "ok tripped silent")
+    panel.expect_replies("reset 16", "ok guarding")
+
+    // It comes back for good, with a break.
+    since = checkpoint()
+    sensors.expect_replies("beam9 3 broken", "ok tripped beam_broken")
+    expect logged(since) == ["tripped cause:beam_broken sensor:beam9"]
+    plant.sensors["beam9"] = FakeSensor { number: 3 }
+    plant.run(1.3s)
+    panel.expect_replies("reset 17", "ok guarding")
+  })
+}
+
+test "each forgotten beam is logged, however close together, even without --max-silence" {
+  with_server(() => {
+    start_line()
+    (sensors, panel) = (Device(8090), Device(8091))
+    sensors.expect_replies("beam3 1 clear, beam4096 1 clear", "ok guarding")
+    since = checkpoint()
+    panel.expect_replies("forget 2 beam3, forget 3 beam4096", "ok guarding")
+    panel.expect_replies("forget 3 beam4096", "ignored guarding")
+    expect logged(since) == ["beam forgotten sensor:beam3", "beam forgotten sensor:beam4096"]
+  })
+}
+
+test "a broken beam's `forget` is refused, and doesn't hide a refused reset from the log" {
+  with_server(() => {
+    start_line()
+    (sensors, panel) = (Device(8090), Device(8091))
+    sensors.expect_replies("beam9 1 broken", "ok tripped beam_broken")
+    since = checkpoint()
+    panel.expect_replies("forget 2 beam9, reset 3", "refused tripped beam_broken")
+    expect logged(since) == ["reset refused sensor:beam9"]
   })
 }

@@ -11,13 +11,14 @@ pub type Listener = sensors | panel
 pub type Request =
   | report(Sensor, Reading)
   | reset(SequenceNumber)
+  | forget(SequenceNumber, Sensor)
   | status(SequenceNumber)  // The reply repeats the number, so that a late one can be told apart.
   | sensors(SequenceNumber)
 
 pub fn Request.number(self) -> SequenceNumber {
   match self {
     :report(_, reading) => reading.number
-    :reset(number) | :status(number) | :sensors(number) => number
+    :reset(number) | :forget(number, _) | :status(number) | :sensors(number) => number
   }
 }
 
@@ -34,6 +35,7 @@ pub fn parse_request(datagram: [u8]) -> Request? {
     ["status", number] => :status(try number.parse_digits(10))
     ["sensors", number] => :sensors(try number.parse_digits(10))
     ["reset", number] => :reset(try number.parse_digits(10))
+    ["forget", number, label] => :forget(try number.parse_digits(10), try Sensor.from_label(label))
     [label, number, level] => {
       reading = Reading { number: try number.parse_digits(10), level: try Level.from_name(level) }
       :report(try Sensor.from_label(label), reading)
@@ -70,6 +72,7 @@ pub fn format_reply(request: Request, answer: Answer) -> Text {
   name: Text = match request {
     :report(sensor, _) => sensor.label()
     :reset(_) => "reset"
+    :forget(_, _) => "forget"
     :status(_) => "status"
     :sensors(_) => "sensors"
   }

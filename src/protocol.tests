@@ -10,6 +10,7 @@ test "every request reads back, whatever its number" (request: Request) {
   datagram = match request {
     :report(sensor, reading) => "{sensor.label()} {reading.number} {reading.level.name}"
     :reset(number) => "reset {number}"
+    :forget(number, sensor) => "forget {number} {sensor.label()}"
     :status(number) => "status {number}"
     :sensors(number) => "sensors {number}"
   }
@@ -25,6 +26,13 @@ test "a malformed datagram is no request" {
       "reset -1",
       "reset 9223372036854775808",
       "reset 1 clear",
+      "forget 1",
+      "forget beam9",
+      "forget -1 beam9",
+      "forget 1 beam0",
+      "forget 1 beam4097",
+      "forget 1 clear",
+      "forget 1 beam8 beam9",
       "sensors",
       "sensors -1",
       "sensors 1 clear",
@@ -57,7 +65,7 @@ test "a reply tells its sender which request it's for, and what became of it" (
       expect Sensor.from_label(name) == sensor
       reading.number
     }
-    :reset(asked) | :status(asked) | :sensors(asked) => {
+    :reset(asked) | :forget(asked, _) | :status(asked) | :sensors(asked) => {
       expect name == request.name
       asked
     }

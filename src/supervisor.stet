@@ -23,9 +23,10 @@ pub fn run(settings: Settings, began: MonotonicTime) {
       and after mailbox.receive<Request, Answer> returned _ { apply called }
   }
 
-  // The supervisor never makes up a report or a reset of its own.
+  // The supervisor never makes up a report, a reset or a `forget` of its own.
   claim never uses Curtain.report except [apply]
   claim never uses Curtain.reset except [apply]
+  claim never uses Curtain.forget except [apply]
   claim before apply(_, request) {
     last mailbox.receive<Request, Answer> returned some((_, asked)) and request == asked
   }
@@ -41,6 +42,15 @@ pub fn run(settings: Settings, began: MonotonicTime) {
   claim before journal.record_change(previous, _) { is_last_recorded(previous) }
   claim before apply(state, _) { is_last_recorded(state.phase) }
   claim before Requests.reply(_, answer) { is_last_recorded(answer.phase) }
+
+  // It's also given each beam that's forgotten, before anyone is told, and no other.
+  claim before Requests.reply(_, answer) {
+    if answer.outcome is :forgot(beam) {
+      after apply returned _ { journal.record_forgotten(beam) called }
+    }
+  }
+
+  claim before journal.record_forgotten(beam) { last apply returned :forgot(beam) }
 
   // The log ends with the line tripped, so no muting cycle is left open.
   claim last journal.record_change(_, state) returned _ and state.phase is :tripped(_)
@@ -72,6 +82,8 @@ pub fn run(settings: Settings, began: MonotonicTime) {
 
     (ticket, request) = call else continue
     outcome = change(edit state, (edit curtain) => apply(edit curtain, request))
+    if outcome is :forgot(beam) { journal.record_forgotten(beam) }
+
     attention: List<Attention> = if request is :sensors(_) { state.needing_attention() } else { [] }
     Requests.reply(ticket, Answer { outcome, phase: state.phase, attention })
   }
@@ -114,6 +126,8 @@ fn apply(edit state: Curtain, request: Request) -> Outcome {
     :report(sensor, reading) =>
       last Curtain.report(left, sensor, reading, _) returned result and identical(state, left)
     :reset(number) => last Curtain.reset(left, number, _) returned result and identical(state, left)
+    :forget(number, sensor) =>
+      last Curtain.forget(left, number, sensor) returned result and identical(state, left)
     :status(_) | :sensors(_) => result is :accepted and identical(state, old state)
   }
 
@@ -129,9 +143,14 @@ fn apply(edit state: Curtain, request: Request) -> Outcome {
       and last Backlog.heard_until returned heard_until
   }
 
+  claim before Curtain.forget(given, number, sensor) {
+    identical(given, old state) and request == :forget(number, sensor)
+  }
+
   match request {
     :report(sensor, reading) => state.report(sensor, reading, Backlog.heard_until())
     :reset(number) => state.reset(number, Backlog.heard_until())
+    :forget(number, sensor) => state.forget(number, sensor)
     :status(_) | :sensors(_) => :accepted
   }
 }
