@@ -3,23 +3,37 @@
 import ./curtain { Curtain, Settings }
 import ./sensors { Level, Reading, Sensor }
 
-// A1, A2, B1 and B2 are 0 to 3, and the two beams are 4 and 5.
-type Index = Int where 0 <= it <= 5
-const all_sensors: [Sensor] = [:lamp(:a1), :lamp(:a2), :lamp(:b1), :lamp(:b2), :beam(1), :beam(2)]
+// A1, A2, B1 and B2 are 0 to 3, the two beams are 4 and 5, and 6 is a beam above `--beams`.
+const spare = 6
+type Index = Int where 0 <= it <= spare
+
+const all_sensors: [Sensor] = [
+  :lamp(:a1),
+  :lamp(:a2),
+  :lamp(:b1),
+  :lamp(:b2),
+  :beam(1),
+  :beam(2),
+  :beam(9),
+]
 
 const windows: [Int] = [2, 3, 4]
 const max_muting = 6
 const max_stall = 8
 const max_gap = 1
+const long_ago = -100  // beyond any limit on silence
+
+type SpareState = unheard | counted | forgotten
 
 type Model {
   max_silence: Int?,
-  last_signs: [Int; 6] = [0; 6],
+  last_signs: [Int; 7] = [0; 7],
   now: Int = 0,
   is_tripped: Bool = true,
-  is_broken: [Bool; 6] = [false; 6],
-  numbers: [Int; 6] = [1; 6],
-  resets: Int = 1,
+  is_broken: [Bool; 7] = [false; 7],
+  numbers: [Int; 7] = [1, 1, 1, 1, 1, 1, 2],  // The spare's first may be one less, and no lower.
+  spare_state: SpareState = :unheard,
+  presses: Int = 1,
   refuses_until: Int = -1,
   break_times: List<Int> = [],    // of the lamps that this pallet has broken
   has_broken_beam: Bool = false,  // in this cycle
@@ -28,14 +42,17 @@ type Model {
 
 fn Model.is_muted(self) -> Bool { not @is_tripped and @break_times.size == 4 }
 
+fn Model.counts(self, index: Index) -> Bool { index != spare or @spare_state is :counted }
+
 fn Model.problem(self, index: Index) -> Str? {
+  if not @counts(index) { return none }
   if @max_silence is some(limit) and @now - @last_signs[index] > limit { return "silent" }
   if @is_broken[index] { "broken" } else { none }
 }
 
 fn Model.problems(self) -> List<(Sensor, Text)> {
   var found = List<(Sensor, Text)>()
-  for index in 0..6 {
+  for index in 0..=spare {
     if @problem(index) is some(problem) { found.push((all_sensors[index], problem)) }
   }
 
@@ -61,8 +78,16 @@ fn Model.wait(edit self, seconds: Int) {
 }
 
 fn Model.report(edit self, index: Index, number: Int, is_broken: Bool) {
-  if number <= @numbers[index] { return }
-  if number != @numbers[index] + 1 { @is_tripped = true }
+  if index != spare or @spare_state is not :unheard {
+    if number <= @numbers[index] { return }
+    if number != @numbers[index] + 1 { @is_tripped = true }
+  }
+
+  if not @counts(index) {
+    @spare_state = :counted
+    @last_signs[index] = long_ago
+  }
+
   if @now > @refuses_until { @last_signs[index] = @now }
 
   if index < 4 and is_broken != @is_broken[index] {
@@ -90,9 +115,20 @@ fn Model.report(edit self, index: Index, number: Int, is_broken: Bool) {
 }
 
 fn Model.reset(edit self, number: Int) {
-  if number <= @resets { return }
-  @resets = number
+  if number <= @presses { return }
+  @presses = number
   if @problems().is_empty() and @now > @refuses_until { @is_tripped = false }
+}
+
+// Returns the outcome's name.
+fn Model.forget(edit self, number: Int, index: Index) -> Text {
+  if number <= @presses { return "ignored" }
+  @presses = number
+  if index != spare or @is_broken[index] { return "refused" }
+  if not @counts(index) { return "accepted" }
+
+  @spare_state = :forgotten
+  "forgot"
 }
 
 // From the last number used: an older one, a repeat, the next one or a skip.
@@ -106,6 +142,7 @@ type Silence = Int where 1 <= it <= 12
 type Step =
   | report(Index, Offset, Level)
   | reset(Offset)
+  | forget(Offset, Index)
   | wait(Seconds)
   | move_pallet_in(LampCount)
   | clear_lamps(LampCount)
@@ -127,7 +164,7 @@ fn Both.new(max_silence: Silence? = none) -> Both {
   }
 
   var curtain = Curtain.new(settings, Clock.monotonic())
-  for sensor in all_sensors {
+  for sensor in all_sensors[..spare] {
     _ = curtain.report(sensor, Reading { number: 1, level: :clear }, curtain.now)
   }
 
@@ -143,9 +180,13 @@ fn Both.run(edit self, step: Step) {
       @model.report(index, number, level is :broken)
     }
     :reset(offset) => {
-      number = @model.resets + offset
+      number = @model.presses + offset
       _ = @curtain.reset(number, @curtain.now)
       @model.reset(number)
+    }
+    :forget(offset, index) => {
+      number = @model.presses + offset
+      expect @curtain.forget(number, all_sensors[index]).name == @model.forget(number, index)
     }
     :wait(seconds) => {
       @curtain.advance(@curtain.now + 1s * seconds)
@@ -154,12 +195,14 @@ fn Both.run(edit self, step: Step) {
     :move_pallet_in(count) => for index in 0..count { @run(:report(index, 1, :broken)) }
     :clear_lamps(count) => for index in 0..count { @run(:report(index, 1, :clear)) }
     :restart_line => {
-      for index in 0..6 { @run(:report(index, 1, :clear)) }
+      for index in 0..=spare {
+        if @model.counts(index) { @run(:report(index, 1, :clear)) }
+      }
 
       @run(:reset(1))
     }
-    :beat_except(quiet) => for index in 0..6 {
-      if index != quiet {
+    :beat_except(quiet) => for index in 0..=spare {
+      if index != quiet and @model.counts(index) {
         @run(:report(index, 1, if @model.is_broken[index] { :broken } else { :clear }))
       }
     }
@@ -229,4 +272,26 @@ test "they agree on every four reports of the beams in a cycle, around the longe
     if index > 0 { both.run(:wait(each(0..3))) }
     both.run(:report(each(4, 5), 1, each(Level.all)))
   }
+}
+
+test "they agree on every four steps of a spare beam's life, from idle and from muted" {
+  var both = Both.new(max_silence: 2)
+  if each(false, true) { both.run(:move_pallet_in(4)) }
+  for _ in 0..4 {
+    both.run(
+      each(
+        Step.report(spare, 0, :clear),
+        Step.report(spare, 1, :clear),
+        Step.report(spare, 1, :broken),
+        Step.report(spare, 2, :clear),
+        Step.forget(1, spare),
+        Step.wait(9),
+      )
+    )
+    both.run(:wait(1))
+    both.run(:beat_except(spare))
+    both.run(:reset(1))
+  }
+
+  both.compare_problems()
 }

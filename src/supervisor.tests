@@ -25,6 +25,7 @@ shared type WatchedLine {
   last_trip: MonotonicTime = MonotonicTime.distant_past(),
   cycles: Int = 0,
   trips: Int = 0,
+  forgotten_beams: Int = 0,
 }
 
 WatchedLine is Log {
@@ -43,6 +44,7 @@ WatchedLine is Log {
         @last_trip = Clock.monotonic()
         @trips += 1
       }
+      "beam forgotten" => @forgotten_beams += 1
       "reset" => @is_tripped = false
       else => {}
     }
@@ -199,6 +201,31 @@ test "the line trips as soon as a sensor is silent, while the others beat and th
     expect Log.trips == 2 and 700ms < Log.last_trip - last_sign <= 700ms + 1ms
     expect mailbox.call(Requests, :sensors(1)).attention
       == [Attention { sensor: :beam(1), problem: :silent }]
+  }))
+}
+
+test "of several forgets of one beam that arrive at once, just one is logged" {
+  simulate(() => supervise(() => {
+    _ = report("beam9", 1, :clear)
+    _ = tasks.map([2, 2, 3], number => mailbox.call(Requests, :forget(number, :beam(9))))
+    expect Log.forgotten_beams == 1 and not Log.is_tripped
+  }))
+}
+
+test "a beam that breaks while the panel forgets it and resets leaves the line tripped" {
+  simulate(() => supervise(() => {
+    _ = report("beam9", 1, :clear)
+    _ = tasks.all(
+      () => report("beam9", 2, :broken),
+      () => report("beam9", 1, :clear),  // a late copy
+      () => {
+        _ = mailbox.call(Requests, :forget(2, :beam(9)))
+        mailbox.call(Requests, :reset(3))
+      },
+    )
+
+    expect mailbox.call(Requests, :reset(4)).phase == :tripped(:beam_broken(:beam(9)))
+    expect Log.trips == 2
   }))
 }
 
