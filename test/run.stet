@@ -118,6 +118,28 @@ fn beat_line(port: net.Port, panel_port: net.Port) {
   )
 }
 
+// With one beam configured, all the others report once and fall silent, and staff forget them.
+fn forget_strays(port: net.Port, panel_port: net.Port) {
+  (sensors, panel) = (connect(port), connect(panel_port))
+  state = "tripped startup"
+  report_all_beams(port, 1, "clear", state)
+  _ = tasks.sleep(3.1s)
+  for beam in 2..beams {
+    expect_reply(panel, "forget {beam} beam{beam}", "forget {beam} ok {state}")
+  }
+
+  // Late copies bring none of them back.
+  for beam in 2..=beams {
+    expect_reply(sensors, "beam{beam} 1 clear", "beam{beam} 1 ignored {state}")
+  }
+
+  report_lamps(sensors, 1, "clear", state, state)
+  expect_reply(sensors, "beam1 2 clear", "beam1 2 ok {state}")
+  expect_reply(panel, "sensors 1", "sensors 1 ok {state} beam{beams}:silent")
+  expect_reply(panel, "forget {beams} beam{beams}", "forget {beams} ok {state}")
+  expect_reply(panel, "reset {beams + 1}", "reset {beams + 1} ok guarding")
+}
+
 fn start(flags: Str, log: Path) -> exec.Child {
   program = Env.get("PROGRAM") else panic("PROGRAM isn't set")
   command = exec.any_program(program, flags.words().map(word => "{word}"))
@@ -153,5 +175,13 @@ fn main() {
   stop(beating_server)
   if io.read("beating-log").utf8_lossy().count(`"cause":"silent","sensor":"A1"`) != 1 {
     panic("the log lacks the trip for silence")
+  }
+
+  one_beam_flags = flags.replace("--beams {beams}", "--beams 1")
+  stray_server = start("{one_beam_flags} --max-silence 3s", "stray-log")
+  forget_strays(port, panel_port)
+  stop(stray_server)
+  if io.read("stray-log").utf8_lossy().count(`"msg":"beam forgotten"`) != beams - 1 {
+    panic("the log lacks some forgotten beams")
   }
 }
