@@ -162,15 +162,19 @@ pub type Curtain {
   }
   claim every method { @settings == old @settings }
 
-  // Only a report changes a reading or is a sign of life, and only the clock moves the time.
+  // Only a report changes a reading or is a sign of life.
   claim every method except [report] {
     identical(@readings, old @readings)
       and @lamp_changes == old @lamp_changes
       and @last_clearing == old @last_clearing
   }
+
+  // Only a `forget` takes a sign of life away, and only a report brings a forgotten beam back.
   claim every method except [report, forget] {
     identical(@signs, old @signs) and identical(@forgotten, old @forgotten)
   }
+
+  // Only the clock moves the time.
   claim every method except [advance] { @now == old @now }
 
   // The time never goes back.
