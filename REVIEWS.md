@@ -31,3 +31,32 @@ Each of these was seen, and could hurt a user. README.md or NOTES.md names them,
 10. **The panel can use up its numbers,** which README.md says only of sensors. After `forget 9223372036854775807 A1`, though it's refused, every reset is `ignored` until a restart.
 11. **Pausing a terminal that shows the log trips a good pallet,** though README.md's Limits say that the line runs on when the log can't be written. With the terminal's output stopped, as by Ctrl-S, B2's reply took 251 ms and the line tripped as `stalled`. After a reset, the next pallet passed. It isn't counted as a bug, since it's the library's way of logging, and README.md says to log to a file.
 12. **A flood of `sensors` on the sensors' port crowds out other requests.** None of 20 polls got a reply within 30 ms, so the controller would stop the line. Floods of junk left all 20 answered. README.md doesn't name this.
+
+## 2027-01-07, again, at cde3bfe
+
+**No bug found.** This looked where the review above didn't, also on the built server, over loopback:
+
+- 986,000 random requests on the real clock, against a separate model that has the windows, the maximum, `--max-gap` and `--max-silence`. Every reply matched, and so did the order, causes and sensors of 119,000 log lines, with 8,900 pallets passed and 30,000 trips. 41 of the 1,500 runs were cut short, where a request came too close to a limit to judge.
+- 23,000 pauses at random instants among oversize datagrams, a pause of 35 s during muting, and a run of oversize datagrams ahead of a waiting pallet and reset. A flood on the panel's port through a hold-up, and a machine with every core busy.
+- 50 pallets that each break and clear 4,096 beams at once, with lost reports resent. 200,000 senders' addresses, with no growth in memory.
+- `kill -9` straight after a trip's reply, 100 times, with the trip always in the log. SIGTERM during a flood, and with 2,000 cycles still waiting for a pipe's reader. A log that's truncated, or at its size limit.
+- IPv6, one port for both options, closed standard streams, one core, and limits of up to 36,000 years.
+
+Listening on every address, and a machine's sleep, weren't tried.
+
+### For the owner to decide
+
+These go on from the twelve above, and each was seen. README.md or NOTES.md names them, except where it says otherwise.
+
+**The line runs when it shouldn't:**
+
+13. **A flood can hide a beam break while `status` says `guarding`.** This is the worse side of 12. With `sensors` flooding the sensors' port, `beam1 2 broken` was sent ten times in a second. In three of seven runs it was never heard, and every `status` on the panel's port got `guarding`. On the sensors' port most polls went unanswered, though in one run two of ten got `guarding`. So the controller has to poll that port and stop at the first missing reply, as README.md's paragraph on it says. But the table of requests offers it either port, and nothing says why that's unsafe.
+14. **A reset that's pressed with someone in a beam can restart the line.** Trip on beam1 and pause the server. Send `status 1` and `reset 2` to the panel's port, and `beam1 3 clear` 60 ms later, and resume. The reset got `ok guarding` in 20 of 20 runs, and without the `status` it was refused in all 20. It isn't counted as a bug, since Limits says that the order between the ports goes unseen. But README.md also says that a hold-up of under half the limit "changes nothing", and this one was.
+15. **A break that can't be read leaves the line running.** `beam0 1 broken`, from a curtain that counts from 0, gets only a paced warning. So does a break with a C string's final NUL or a negative number, or two events in one datagram. `--max-silence` can't notice beam0, since it never counts as a sensor.
+16. **A real beam above `--beams` has two more holes,** which neither page spells out. If its first report is overtaken, as with `beam3 2 clear` and then `beam3 1 broken`, the break is `ignored`, with no `missed_event`. And if it's broken when the supervisor restarts, a reset is `ok` until it reports again.
+
+**The log misleads:**
+
+17. **Someone who crosses the curtain during a trip leaves no trace.** After an `out_of_order` trip, beam1 broke and cleared, and a reset was `ok`. The log had only the lamp's trip and the reset, so nothing tells staff that a person may be inside.
+18. **A pallet that backs out is logged as `passed`,** with the lamps clearing from B2 to A1 and no beam ever broken.
+19. **A cycle can be logged as longer than its maximum.** With `--max-muting 1s` and a pause of 2 s, it had `"duration_ms":2003`, and then the `stalled` trip. Neither page names this.
