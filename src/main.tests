@@ -1054,3 +1054,23 @@ test "a broken beam's `forget` is refused, and doesn't hide a refused reset from
     expect logged(since) == ["reset refused sensor:beam9"]
   })
 }
+
+// Sends slow polls a little faster than they can be answered.
+fn flood(port: net.Port, time: Duration) {
+  device = Device(port)
+  for _ in 0..time / 10ms {
+    for _ in 0..11 { device.post(slow_poll) }
+
+    wait(10ms)
+  }
+}
+
+test "a flood on the sensors' port trips the line while it lasts" {
+  with_slow_server((_, panel) => {
+    since = checkpoint()
+    flood(8090, 200ms)
+    panel.expect_replies("status 1", "ok tripped stalled")
+    panel.expect_replies("reset 2", "refused tripped stalled")
+    expect logged(since) == ["tripped cause:stalled", "reset refused reason:stalled"]
+  })
+}
