@@ -525,7 +525,16 @@ data SlowUdp {}
 
 SlowUdp is Udp {
   forward listen, connect, connect_public, close
-  forward write, write_all, send, send_public, receive, receive_now, reply_all
+  forward write, write_all, send, send_public, receive, reply_all
+
+  // A real socket also says that it's empty after dropping datagrams, if there are many in a row.
+  fn receive_now(self, socket: net.Socket, edit into: List<u8>, max_bytes: Int) -> Udp.receive_now {
+    received = Udp.receive_now(socket, edit into, 65_535)
+    if into.size <= max_bytes { return received }
+
+    into.clear()
+    :empty
+  }
 
   fn reply(self, socket: net.Socket, to: net.Peer, bytes: [u8]) -> Udp.reply {
     if not bytes.starts_with(slow_poll) { return Udp.reply(socket, to, bytes) }
@@ -1072,5 +1081,65 @@ test "a flood on the sensors' port trips the line while it lasts" {
     panel.expect_replies("status 1", "ok tripped stalled")
     panel.expect_replies("reset 2", "refused tripped stalled")
     expect logged(since) == ["tripped cause:stalled", "reset refused reason:stalled"]
+  })
+}
+
+// Slow polls that come all at once, after a quiet time. A port is behind for a millisecond for
+// each.
+data Burst {
+  quiet_ms: Int where 0 <= it <= 8,
+  polls: Int where 0 <= it <= 60,
+  is_at_panel: Bool,
+  has_long_datagrams: Bool,
+}
+
+type Bursts = List<Burst> where it.size <= 4
+
+test "the line trips for being behind on the sensors' port, and resets once it has caught up" (
+  bursts: Bursts,
+  is_muted: Bool,
+) {
+  limit = 16ms
+  with_slow_server((sensors, panel) => {
+    if is_muted { sensors.enter(2) }
+    for burst in bursts {
+      wait(1ms * burst.quiet_ms)
+      since = checkpoint()
+      (flooded, other) = if burst.is_at_panel {
+        (Device(8091), Device(8090))
+      } else {
+        (Device(8090), Device(8091))
+      }
+
+      for _ in 0..burst.polls {
+        flooded.post(slow_poll)
+        if burst.has_long_datagrams { flooded.post("".pad_end(513)) }
+      }
+
+      behind = 1ms * burst.polls
+      caught_up = Clock.monotonic() + behind
+      if burst.is_at_panel or behind < limit / 2 {
+        wait(behind + 1ms)
+        other.expect_replies("status 1", if is_muted { "ok muted" } else { "ok guarding" })
+        continue
+      }
+
+      // In between, it may count as a hold-up or not.
+      if behind <= limit { return }
+
+      wait(limit + 1ms)
+      other.expect_replies("status 1", "ok tripped stalled")
+      expect since.was_logged(`"cause":"stalled"`)
+      wait(caught_up - Clock.monotonic())
+      for lamp in lamps {
+        sensors.expect_replies("{lamp} 3 clear", "ok tripped stalled")
+      }
+
+      wait(caught_up + limit - 1ms - Clock.monotonic())
+      panel.expect_replies("reset 2", "refused tripped stalled")
+      wait(3ms)
+      panel.expect_replies("reset 3", "ok guarding")
+      return
+    }
   })
 }
