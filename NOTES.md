@@ -22,6 +22,7 @@
 13. With `--max-silence`, the line never runs while a lamp or beam is silent. A forgotten beam isn't silent.
 14. A `forget` never clears a trip by itself.
 15. No lamp, and no beam up to `--beams`, is ever forgotten.
+16. The line never runs on while the supervisor has been behind on the sensors' port for longer than `--max-stall`.
 
 ## Other rules
 
@@ -29,6 +30,7 @@
 - If the machine's steady clock ever goes back, the supervisor ends at once, and its silence stops the line.
 - A break at the last instant of its window is in time. Muting is already over at exactly its maximum time, which runs from B2's break.
 - A reset at exactly `--max-stall` after a hold-up's end is still refused.
+- The supervisor has caught up when it finds nothing waiting on the sensors' port. Any datagram keeps it behind, even one that's unreadable or too long.
 - Muting ends when the last lamp clears. The lamps may clear in any order.
 - Only one pallet passes at a time: the next one trips the line if it breaks A1 before the last has cleared every lamp.
 - A lamp that reports its present level under a new number hasn't broken again, and a beam that does so doesn't start or restart a gap.
@@ -48,6 +50,7 @@
 - A reply that can't be sent within 1 ms is dropped, so each holds up the datagrams behind it for no longer than that.
 - If either socket fails, the supervisor logs a `shutdown` trip, stops answering on both ports and exits with 1.
 - Unreadable datagrams, those on the wrong port and older numbers are logged as `datagram ignored`, at most once a second for each port.
+- A datagram over 512 bytes is logged as `datagram too long`, at most once an hour for each port.
 - A refused reset is logged as `reset refused`, at most once a second. The line has `"reason":"stalled"` just after a hold-up, even if a sensor is broken too, and otherwise a sensor that held it off, with `"reason":"silent"` if that one is silent.
 - Each `forget` that makes a beam stop counting is logged as `beam forgotten`, however close together they come. One with an older number is logged as `datagram ignored`, as a reset is, and no other is logged.
 - A muting cycle that's cut off by a crash, or by a signal such as SIGHUP, has a start in the log but no end.

@@ -67,11 +67,18 @@ pub type Blocker =
 pub type Problem = unheard | silent | broken
 pub data Attention { sensor: Sensor, problem: Problem }
 
+// The first and the last time that nothing was waiting on the sensors' port, between two looks at
+// the clock.
+pub data CatchUps { first: MonotonicTime, last: MonotonicTime }
+
 data LampChange { lamp: Lamp, level: Level, at: MonotonicTime }
 
 pub type Curtain {
   pub readonly settings: Settings,
   pub readonly now: MonotonicTime,  // Reports and resets count as arriving at this time.
+
+  // When nothing was last waiting on the sensors' port. A break may have been lost since.
+  caught_up: MonotonicTime,
 
   // It starts tripped, so that restarting the supervisor can't clear a trip.
   pub readonly phase: Phase = :tripped(:startup),
@@ -85,7 +92,7 @@ pub type Curtain {
   // of a report is still known for a repeat.
   forgotten: Set<Sensor> = Set(),
   panel_number: SequenceNumber? = none,  // The highest of its resets and its forgets.
-  stall_end: MonotonicTime? = none,      // When the latest hold-up of more than `max_stall` ended.
+  stall_end: MonotonicTime? = none,      // When the latest hold-up ended, or `now` while it lasts.
 
   // While it's muted, when a broken beam last cleared in this cycle.
   last_clearing: MonotonicTime? = none,
@@ -149,11 +156,12 @@ pub type Curtain {
   // Muting never reaches its maximum time.
   claim if @phase is :muted(since) { @now - since < @settings.max_muting }
 
-  // A hold-up is any step of the time by more than `max_stall`. However the line was before it,
-  // it's tripped for that long afterwards, so what waited can't start muting or clear a trip.
-  claim every method {
-    @stall_end == if @now - old @now > @settings.max_stall { some(@now) } else { old @stall_end }
-  }
+  // The line never runs while the supervisor has been behind for longer than `max_stall`.
+  claim @caught_up <= @now
+  claim if @now - @caught_up > @settings.max_stall { @phase is :tripped(_) and @stall_end == @now }
+
+  // However the line was before a hold-up, it's tripped for `max_stall` afterwards, so what waited
+  // can't start muting or clear a trip.
   claim if @stall_end is some(end) and @now - end <= @settings.max_stall { @phase is :tripped(_) }
 
   // Nothing restarts the time of a muting cycle, or changes the settings.
@@ -174,8 +182,10 @@ pub type Curtain {
     identical(@signs, old @signs) and identical(@forgotten, old @forgotten)
   }
 
-  // Only the clock moves the time.
-  claim every method except [advance] { @now == old @now }
+  // Only a look at the clock moves the time, or finds a hold-up or its end.
+  claim every method except [advance] {
+    @now == old @now and @caught_up == old @caught_up and @stall_end == old @stall_end
+  }
 
   // The time never goes back.
   claim every method { @now >= old @now }
@@ -302,10 +312,9 @@ spec fn window_of(lamp: Lamp, settings: Settings) -> Duration? {
   }
 }
 
-// Whether the wait until `now`, on a running line, is the fault that the cause names.
+// Whether the wait until `now`, on a running line, runs out the limit that the cause names.
 spec fn Curtain.is_overdue(self, cause: Cause, now: MonotonicTime) -> Bool {
   match (cause, @phase) {
-    (:stalled, _) => now - @now > @settings.max_stall
     (:silent(sensor), _) => @is_silent_at(sensor, now) and @is_quietest(sensor)
     (:muting_timeout, :muted(since)) => now - since >= @settings.max_muting
     (_, :muted(_)) => false
@@ -335,20 +344,34 @@ spec fn Curtain.has_seen(self, sensor: Sensor, number: Int) -> Bool {
 pub fn Curtain.new(settings: Settings, now: MonotonicTime) -> Curtain {
   claim result.phase is :tripped(:startup) and result.readings.is_empty()
 
-  Curtain { settings, now }
+  Curtain { settings, now, caught_up: now }
 }
 
 // A break at the last instant of a window is in time, and so is a sign of life at the last instant
 // of `max_silence`. But muting is over at its maximum.
-pub fn Curtain.advance(edit self, now: MonotonicTime) {
+pub fn Curtain.advance(edit self, now: MonotonicTime, catch_ups: CatchUps?) {
   // An earlier time would stretch a window, or the maximum. The clock should never give one, and
   // if it does, the panic ends the supervisor, whose silence stops the line.
   require now >= @now
+  require if catch_ups is some(times) { @now <= times.first <= times.last <= now }
 
-  claim @now == now
+  claim @now == now and @caught_up == (catch_ups?.last else old @caught_up)
 
-  // A hold-up is the cause, even if another limit ran out during it.
-  spec was_held_up = now - old @now > (old @settings).max_stall
+  // A hold-up is more than `max_stall` without a look at the clock, or without catching up on the
+  // sensors' port. It lasts until both have happened.
+  spec was_paused = now - old @now > (old @settings).max_stall
+  spec was_behind = (catch_ups?.first else now) - old @caught_up > (old @settings).max_stall
+  claim @stall_end
+    == if was_paused {
+      some(now)
+    } else if was_behind {
+      some(catch_ups?.first else now)
+    } else {
+      old @stall_end
+    }
+
+  // It's the cause, even if another limit ran out during it.
+  spec was_held_up = was_paused or was_behind
   claim if was_held_up and old @phase is not :tripped(_) { @phase is :tripped(:stalled) }
 
   // Otherwise it trips the line exactly when `time_left` has run out.
@@ -358,7 +381,7 @@ pub fn Curtain.advance(edit self, now: MonotonicTime) {
 
   // It trips a running line only if something is overdue, and names that as the cause.
   claim if old @phase is not :tripped(_) and @phase is :tripped(cause) {
-    (old self).is_overdue(cause, now)
+    if cause is :stalled { was_held_up } else { (old self).is_overdue(cause, now) }
   }
 
   // The cause is the limit that ran out first, and silence loses a tie.
@@ -376,15 +399,16 @@ pub fn Curtain.advance(edit self, now: MonotonicTime) {
     }
   }
 
-  is_stall = now - @now > @settings.max_stall
+  stall_end = @end_of_stall(now, catch_ups)
   silent = @longest_silent(now)
   is_deadline_first = silent is none or @time_to_deadline() <= @time_to_silence()
   @now = now
-  if is_stall { @stall_end = now }
+  if catch_ups is some(times) { @caught_up = times.last }
+  if stall_end is not none { @stall_end = stall_end }
 
   @phase = match @phase {
     :tripped(_) => @phase
-    _ if is_stall => :tripped(:stalled)
+    _ if stall_end is not none => :tripped(:stalled)
     :entering(lamp, deadline) if is_deadline_first and now > deadline =>
       :tripped(:window_expired(lamp))
     :muted(since) if is_deadline_first and now - since >= @settings.max_muting =>
@@ -394,7 +418,16 @@ pub fn Curtain.advance(edit self, now: MonotonicTime) {
   }
 }
 
-// How long the supervisor may sleep before it calls `advance`. A hold-up shows only as a long time
+// If the supervisor has been held up since its last look, returns when that ended, or `now` if it
+// hasn't. Catching up just before a look mustn't hide how long that took.
+fn Curtain.end_of_stall(self, now: MonotonicTime, catch_ups: CatchUps?) -> MonotonicTime? {
+  if now - @now > @settings.max_stall { return now }
+
+  behind_until = catch_ups?.first else now
+  if behind_until - @caught_up > @settings.max_stall { behind_until } else { none }
+}
+
+// How long the supervisor may sleep before it calls `advance`. A pause shows only as a long time
 // between two calls, so it has to wake even on a line that's quiet or tripped.
 pub fn Curtain.time_to_sleep(self) -> Duration {
   // With no time at all it would spin, and with too much it would miss a deadline.
@@ -403,7 +436,13 @@ pub fn Curtain.time_to_sleep(self) -> Duration {
   // A sleep isn't taken for a hold-up, even with one of half the limit on top of it.
   claim result + @settings.max_stall / 2 <= @settings.max_stall
 
-  min(@time_left(), @settings.check_interval())
+  // A flood that never reaches the supervisor still trips the line on time.
+  claim @phase is :tripped(_) or @now + result - @caught_up <= @settings.max_stall + 1us
+
+  sleep = min(@time_left(), @settings.check_interval())
+  if @phase is :tripped(_) { return sleep }
+
+  min(sleep, @settings.max_stall - (@now - @caught_up) + 1us)
 }
 
 // How long it is until a limit runs out and trips the line, if no sensor reports.

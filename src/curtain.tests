@@ -158,7 +158,10 @@ test "a reset does nothing to a line that isn't tripped" {
   expect curtain.press(2) == :accepted and curtain.phase is :muted(_)
 }
 
-fn Curtain.wait(edit self, time: Duration) { @advance(@now + time) }
+// Time passes, with nothing waiting on the sensors' port.
+fn Curtain.wait(edit self, time: Duration) {
+  @advance(@now + time, CatchUps { first: @now, last: @now + time })
+}
 
 test "each lamp has its own window, up to and including its last microsecond" {
   var curtain = running()
@@ -261,6 +264,35 @@ test "a reset is refused until all that waited through a hold-up has been handle
 
   expect curtain.reset(2, stall_end - 1us) == :refused(:stall)
   expect curtain.reset(3, stall_end) == :accepted
+}
+
+test "the sensors' port may be behind up to and including the limit's last microsecond" {
+  var curtain = running()
+  curtain.advance(curtain.now + 19s, none)
+  expect curtain.time_to_sleep() == 1s + 1us
+
+  curtain.advance(curtain.now + 1s, none)
+  expect curtain.phase == :guarding
+
+  // Catching up by the next look is too late.
+  next = curtain.now + 1us
+  curtain.advance(next, each(none, some(CatchUps { first: next, last: next })))
+  expect curtain.phase == :tripped(:stalled)
+}
+
+test "being behind holds off resets and signs of life until the limit after catching up" {
+  var curtain = running(max_silence: 1h)
+  for _ in 0..10 { curtain.advance(curtain.now + 10s, none) }
+
+  expect curtain.press(2) == :refused(:stall)
+
+  curtain.advance(curtain.now + 5s, CatchUps { first: curtain.now + 1s, last: curtain.now + 4s })
+  curtain.wait(16s)
+  curtain.set("beam3", :clear)
+  expect curtain.press(3) == :refused(:stall)
+
+  curtain.wait(1us)
+  expect curtain.press(4) == :refused(:silent(:beam(3)))
 }
 
 test "each gap may last up to and including the limit's last microsecond" {

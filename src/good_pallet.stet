@@ -223,7 +223,8 @@ fn sleep_until(edit curtain: Curtain, end: MonotonicTime) {
   while curtain.now < end {
     invariant curtain.now <= end and is_only_later(curtain, old curtain)
 
-    curtain.advance(min(curtain.now + curtain.time_to_sleep(), end))
+    now = min(curtain.now + curtain.time_to_sleep(), end)
+    curtain.advance(now, CatchUps { first: curtain.now, last: now })
   }
 }
 

@@ -11,6 +11,10 @@ import ./supervisor { Requests }
 // A reply that can't be sent at once is dropped, since a beam break may be waiting behind it.
 const reply_timeout = 1ms
 
+// No UDP datagram is longer. A socket that had to drop long ones could say that it's empty when it
+// isn't, so the listeners take them all, and drop those themselves.
+const max_udp_size = 65_535
+
 table is_allowed(listener: Listener, request: Request) -> Bool {
   :sensors | :report(_, _) => true
   :panel   | :reset(_)     => true
@@ -22,15 +26,13 @@ table is_allowed(listener: Listener, request: Request) -> Bool {
 
 // Staff need a warning of a sensor that goes unheard, and of a reset that's refused. But a flood of
 // them could crowd the trips out of the log.
-const warning_interval = 1s
-
-type Warnings { quiet_until: MonotonicTime = MonotonicTime.distant_past() }
+type Warnings { interval: Duration = 1s, quiet_until: MonotonicTime = MonotonicTime.distant_past() }
 
 fn Warnings.warn(edit self, message: LogLine, fields: [(LogLine, LogLine)]) {
   now = Clock.monotonic()
   if now < @quiet_until { return }
 
-  @quiet_until = now + warning_interval
+  @quiet_until = now + @interval
   logging.warn(message, fields)
 }
 
@@ -63,9 +65,11 @@ pub fn serve(listener: Listener, socket: net.Socket, settings: Settings) {
     }
   }
 
-  // Every datagram is parsed, and it's parsed just as it came.
+  // Every datagram that isn't too long is parsed, and it's parsed just as it came.
   claim before receive {
-    after receive returned :ok(_, _) { protocol.parse_request called }
+    after receive returned :ok(size, _) {
+      size > protocol.max_datagram_size or protocol.parse_request called
+    }
   }
 
   claim never uses Udp except [receive, Udp.reply]
@@ -80,13 +84,20 @@ pub fn serve(listener: Listener, socket: net.Socket, settings: Settings) {
       or after protocol.parse_request returned some(:report(_, _)) { mailbox.call called }
   }
 
-  var warnings = Warnings {}, refusals = Warnings {}
+  var warnings = Warnings {}, refusals = Warnings {}, long_ones = Warnings { interval: 1h }
+  var datagram = List<u8>()
+  datagram.reserve(max_udp_size + 1)  // With this much room, receiving is twice as fast.
   loop {
-    var datagram = List<u8>()
-    sender = match receive(listener, socket, edit datagram, settings.check_interval()) {
-      :ok(_, peer) => peer
+    datagram.clear()
+    (size, sender) = match receive(listener, socket, edit datagram, settings.check_interval()) {
+      :ok(received, peer) => (received, peer)
       :refused | :timed_out => continue
       :closed | :canceled | :malformed => return
+    }
+
+    if size > protocol.max_datagram_size {
+      long_ones.warn("datagram too long", [])
+      continue
     }
 
     request = protocol.parse_request(datagram) else {
@@ -147,6 +158,9 @@ fn receive(
 
   claim if Udp.receive_now returned :closed { result is :closed }
 
+  // The socket is never asked to drop a datagram, so `:empty` means what it says.
+  claim before Udp.receive_now(_, _, max_bytes) { max_bytes >= 65_535 }
+
   // The time is from before the socket was found empty, since a hold-up may come in between.
   claim before Backlog.note_empty(noted, at) {
     noted == listener
@@ -156,8 +170,9 @@ fn receive(
 
   if tasks.is_canceled() { return :canceled }
 
+  // Nothing may wait between this and the note, which mustn't predate the supervisor's last look.
   now = Clock.monotonic()
-  match Udp.receive_now(socket, edit into, protocol.max_datagram_size) {
+  match Udp.receive_now(socket, edit into, max_udp_size) {
     :ok(size, sender) => {
       _ = tasks.sleep(0s)  // Nothing has waited yet, so a flood could hold up the other tasks.
       :ok(size, sender)
@@ -166,7 +181,7 @@ fn receive(
     :closed => :closed
     :empty => {
       Backlog.note_empty(listener, now)
-      tasks.limit_waits(interval, () => Udp.receive(socket, edit into, protocol.max_datagram_size))
+      tasks.limit_waits(interval, () => Udp.receive(socket, edit into, max_udp_size))
     }
   }
 }

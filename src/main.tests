@@ -1143,3 +1143,14 @@ test "the line trips for being behind on the sensors' port, and resets once it h
     }
   })
 }
+
+test "a datagram that's too long is seldom logged, and hides no other warning" {
+  with_server(() => {
+    since = checkpoint()
+    for datagram in ["".pad_end(513), "hello"] { _ = send("sensors", datagram) }
+
+    wait(2s)
+    _ = send("sensors", "".pad_end(9000))
+    expect logged(since) == ["datagram too long", "datagram ignored reason:unreadable text:hello"]
+  })
+}

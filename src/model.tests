@@ -1,6 +1,6 @@
 // Compares the rules with a plain model, which is written from SPEC.md, NOTES.md and README.md
 // and calls nothing of the code's. It also shows that nothing trips without a reason.
-import ./curtain { Curtain, Settings }
+import ./curtain { CatchUps, Curtain, Settings }
 import ./sensors { Level, Reading, Sensor }
 
 // A1, A2, B1 and B2 are 0 to 3, the two beams are 4 and 5, and 6 is a beam above `--beams`.
@@ -35,6 +35,7 @@ type Model {
   spare_state: SpareState = :unheard,
   presses: Int = 1,
   refuses_until: Int = -1,
+  behind: Int = 0,                // how long the sensors' port has gone without catching up
   break_times: List<Int> = [],    // of the lamps that this pallet has broken
   has_broken_beam: Bool = false,  // in this cycle
   gap: Int = 0,                   // how long every beam has been clear since then
@@ -59,10 +60,12 @@ fn Model.problems(self) -> List<(Sensor, Text)> {
   found
 }
 
-// The supervisor doesn't look at the clock meanwhile, so a long wait is a hold-up.
-fn Model.wait(edit self, seconds: Int) {
+// The supervisor doesn't look at the clock meanwhile, so a long wait is a hold-up. Unless it's a
+// flood, the sensors' port catches up at once.
+fn Model.wait(edit self, seconds: Int, is_flood: Bool = false) {
+  @behind = if is_flood { @behind + seconds } else { 0 }
   @now += seconds
-  if seconds > max_stall {
+  if seconds > max_stall or @behind > max_stall {
     @is_tripped = true
     @refuses_until = @now + max_stall
   }
@@ -144,6 +147,7 @@ type Step =
   | reset(Offset)
   | forget(Offset, Index)
   | wait(Seconds)
+  | flood(Seconds)
   | move_pallet_in(LampCount)
   | clear_lamps(LampCount)
   | restart_line
@@ -189,8 +193,13 @@ fn Both.run(edit self, step: Step) {
       expect @curtain.forget(number, all_sensors[index]).name == @model.forget(number, index)
     }
     :wait(seconds) => {
-      @curtain.advance(@curtain.now + 1s * seconds)
+      now = @curtain.now + 1s * seconds
+      @curtain.advance(now, CatchUps { first: @curtain.now, last: now })
       @model.wait(seconds)
+    }
+    :flood(seconds) => {
+      @curtain.advance(@curtain.now + 1s * seconds, none)
+      @model.wait(seconds, is_flood: true)
     }
     :move_pallet_in(count) => for index in 0..count { @run(:report(index, 1, :broken)) }
     :clear_lamps(count) => for index in 0..count { @run(:report(index, 1, :clear)) }
@@ -242,6 +251,15 @@ test "they agree on three rounds of heartbeats at every stage, around each limit
   }
 
   both.run(:restart_line)
+}
+
+test "they agree on every four spells of flood or quiet, with a reset after each" {
+  var both = Both.new()
+  for _ in 0..4 {
+    seconds = each(1, 4, 8)
+    both.run(each(Step.flood(seconds), Step.wait(seconds)))
+    both.run(:reset(1))
+  }
 }
 
 test "they agree on every pace of a pallet" {

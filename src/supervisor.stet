@@ -38,6 +38,9 @@ pub fn run(settings: Settings, began: MonotonicTime) {
       and after mailbox.receive<Request, Answer> returned _ { Clock.monotonic called }
   }
 
+  // The rules are told that the sensors' port has caught up only when its listener has noted that.
+  claim before Curtain.advance(_, _, catch_ups) { last Backlog.take_catch_ups returned catch_ups }
+
   // The journal is given every change of phase, before the next one and before anyone is told.
   claim before journal.record_change(previous, _) { is_last_recorded(previous) }
   claim before apply(state, _) { is_last_recorded(state.phase) }
@@ -60,7 +63,7 @@ pub fn run(settings: Settings, began: MonotonicTime) {
 
   // The rules go by the settings that were given, and nothing else changes their state or puts
   // back an earlier one. So what's proved of each step holds for the whole run.
-  claim before Curtain.advance(state, _) { is_latest(state) and state.settings == settings }
+  claim before Curtain.advance(state, _, _) { is_latest(state) and state.settings == settings }
   claim before apply(state, _) { is_latest(state) }
   claim before Curtain.shut_down(state) { is_latest(state) }
   claim before journal.record_change(_, state) {
@@ -77,8 +80,9 @@ pub fn run(settings: Settings, began: MonotonicTime) {
     invariant is_latest(state)
 
     call = tasks.limit_waits(state.time_to_sleep(), () => mailbox.receive(Requests))
+    catch_ups = Backlog.take_catch_ups()
     now = Clock.monotonic()
-    change(edit state, (edit curtain) => curtain.advance(now))
+    change(edit state, (edit curtain) => curtain.advance(now, catch_ups))
 
     (ticket, request) = call else continue
     outcome = change(edit state, (edit curtain) => apply(edit curtain, request))
@@ -99,7 +103,7 @@ spec fn is_latest(state: Curtain) -> Bool {
   } else if after Curtain.advance returned _ { apply called } {
     last apply(left, _) returned _ and identical(state, left)
   } else {
-    last Curtain.advance(left, _) returned _ and identical(state, left)
+    last Curtain.advance(left, _, _) returned _ and identical(state, left)
   }
 }
 

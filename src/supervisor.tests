@@ -65,8 +65,20 @@ fn report(label: Str, number: SequenceNumber, level: Level) -> Answer {
   mailbox.call(Requests, :report(sensor, Reading { number, level }))
 }
 
-// Starts the line, and runs `callers` with both rules checked at every step.
+// Stands in for a listener with nothing waiting on the sensors' port.
+fn keep_up() {
+  loop {
+    Backlog.note_empty(:sensors, Clock.monotonic())
+    if tasks.sleep(settings.check_interval()) is not :woke { return }
+  }
+}
+
 fn supervise(max_silence: TimeLimit? = none, callers: fn()) {
+  supervise_alone(max_silence, () => tasks.cancel_when(callers, keep_up))
+}
+
+// Starts the line, and runs `callers` with both rules checked at every step.
+fn supervise_alone(max_silence: TimeLimit? = none, callers: fn()) {
   // The simulator may resume a task late, which no timer could make up for.
   sim.set_max_delay(0s)
   always(
@@ -164,6 +176,21 @@ test "a hold-up before the supervisor's first step keeps a reset from clearing t
     },
     () => run(settings, began),
   )
+}
+
+// Nothing reaches the supervisor in a flood of junk. The limit falls between two of its looks.
+test "the line trips as soon as the sensors' port has been behind too long, though nothing arrives" {
+  supervise_alone(() => {
+    _ = tasks.sleep(100ms)
+    caught_up = Clock.monotonic()
+    Backlog.note_empty(:sensors, caught_up)
+    for _ in 0..30 {
+      _ = tasks.sleep(100ms)
+      Backlog.note_empty(:panel, Clock.monotonic())
+    }
+
+    expect 2s < Log.last_trip - caught_up <= 2s + 1ms
+  })
 }
 
 test "steady polling doesn't hold off the end of muting" {
@@ -290,7 +317,7 @@ fn simulate_over_udp(clients: fn()) {
 
   sensor_socket = net.listen_udp("127.0.0.1", sensor_port)
   panel_socket = net.listen_udp("127.0.0.1", panel_port)
-  simulate(() => supervise(() => tasks.cancel_when(clients, () => {
+  simulate(() => supervise_alone(() => tasks.cancel_when(clients, () => {
     _ = tasks.all(
       () => listeners.serve(:sensors, sensor_socket, settings),
       () => listeners.serve(:panel, panel_socket, settings),
