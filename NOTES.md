@@ -31,6 +31,7 @@
 - A break at the last instant of its window is in time. Muting is already over at exactly its maximum time, which runs from B2's break.
 - A reset at exactly `--max-stall` after a hold-up's end is still refused.
 - The supervisor has caught up when it finds nothing waiting on the sensors' port. Any datagram keeps it behind, even one that's unreadable or too long.
+- Once the sensors' port has gone a quarter of `--max-stall` without catching up, the panel's queue is read at one datagram a millisecond, so that a flood there can't keep it behind.
 - Muting ends when the last lamp clears. The lamps may clear in any order.
 - Only one pallet passes at a time: the next one trips the line if it breaks A1 before the last has cleared every lamp.
 - A lamp that reports its present level under a new number hasn't broken again, and a beam that does so doesn't start or restart a gap.

@@ -4,7 +4,7 @@
 import ./curtain { CatchUps }
 import ./protocol { Listener }
 
-pub shared port Backlog = EmptyTimes { note_empty, heard_until, take_catch_ups }
+pub shared port Backlog = EmptyTimes { note_empty, heard_until, caught_up, take_catch_ups }
 
 default Backlog = EmptyTimes {}
 
@@ -42,6 +42,9 @@ pub fn EmptyTimes.heard_until(self) -> MonotonicTime {
 
   min(@sensors, @panel)
 }
+
+// When nothing was last waiting on the sensors' port.
+pub fn EmptyTimes.caught_up(self) -> MonotonicTime { @sensors }
 
 // Returns none if the sensors' listener hasn't caught up since the last call.
 pub fn EmptyTimes.take_catch_ups(edit self) -> CatchUps? {

@@ -11,6 +11,9 @@ import ./supervisor { Requests }
 // A reply that can't be sent at once is dropped, since a beam break may be waiting behind it.
 const reply_timeout = 1ms
 
+// While the sensors' port is falling behind, each datagram on the panel's waits this long.
+const give_way_time = 1ms
+
 // No UDP datagram is longer. A socket that had to drop long ones could say that it's empty when it
 // isn't, so the listeners take them all, and drop those themselves.
 const max_udp_size = 65_535
@@ -174,7 +177,10 @@ fn receive(
   now = Clock.monotonic()
   match Udp.receive_now(socket, edit into, max_udp_size) {
     :ok(size, sender) => {
-      _ = tasks.sleep(0s)  // Nothing has waited yet, so a flood could hold up the other tasks.
+      // Nothing has waited yet, so a flood could hold up the other tasks. Taking turns isn't enough
+      // for a large curtain, whose reports would fall behind the panel's slower requests.
+      gives_way = listener is :panel and now - Backlog.caught_up() > interval
+      _ = tasks.sleep(if gives_way { give_way_time } else { 0s })
       :ok(size, sender)
     }
     :refused => :refused

@@ -59,3 +59,26 @@ test "each reply that can't be sent holds up a beam break for at most a millisec
       == delay * 3
   }
 }
+
+test "the panel's queue gives way to the sensors' port, but only while that's falling behind"
+    with fake_net, Requests = mailbox.new() {
+  (behind, delay) = each((50ms, 0s), (51ms, 1ms))
+  sim.set_max_delay(0s)
+  fake_net.Network.set_faults(fake_net.no_faults)
+  socket = net.listen_udp("127.0.0.1", 7001)
+  :ok(client) = Udp.connect("127.0.0.1", 7001) else panic("couldn't open a socket")
+  for _ in 0..10 { expect Udp.write(client, "sensors 1") == :sent }
+
+  Backlog.note_empty(:sensors, Clock.monotonic())
+  _ = tasks.sleep(behind)
+  began = Clock.monotonic()
+  tasks.cancel_when(
+    () => for _ in 0..10 {
+      (ticket, _) = mailbox.receive(Requests) else panic("the listener has stopped")
+      Requests.reply(ticket, Answer { outcome: :accepted, phase: :guarding })
+    },
+    () => serve(:panel, socket, settings),
+  )
+
+  expect Clock.monotonic() - began == delay * 10
+}
