@@ -1154,3 +1154,12 @@ test "a datagram that's too long is seldom logged, and hides no other warning" {
     expect logged(since) == ["datagram too long", "datagram ignored reason:unreadable text:hello"]
   })
 }
+
+test "a break that can't be read trips the line" {
+  datagram = each("beam0 1 broken", "beam1 -2 broken", "beam1 2 broken\0")
+  with_server(() => {
+    start_line()
+    expect send("sensors", datagram) == ""
+    expect send("panel", "status 1") == "status 1 ok tripped unreadable"
+  })
+}
