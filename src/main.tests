@@ -1,5 +1,6 @@
 // These tests run the real main on a simulated network and clock.
 import time
+import ./protocol
 import server/scenarios {
   Checkpoint, checkpoint, kill, main_host, move_clock, run_command, send_sigterm, start,
   udp_connect_to, wait, write_bytes,
@@ -1161,5 +1162,41 @@ test "a break that can't be read trips the line" {
     start_line()
     expect send("sensors", datagram) == ""
     expect send("panel", "status 1") == "status 1 ok tripped unreadable"
+  })
+}
+
+type Noise = List<u8> where it.size <= 20
+type NearLimit = Int where 511 <= it <= 514
+
+test "of all unreadable datagrams, just the breaks on the sensors' port trip, and a reset clears that" (
+  before: Noise,
+  after: Noise,
+  has_word: Bool,
+  padded_size: NearLimit?,
+  is_at_panel: Bool,
+  is_muted: Bool,
+) {
+  var datagram = concat([before, if has_word { "broken" } else { "clear" }, after])
+  if padded_size is some(size) { datagram.grow_to(size, ' ') }
+  if protocol.parse_request(datagram) is not none { return }
+
+  is_break = datagram.contains("broken") and datagram.size <= 512 and not is_at_panel
+  with_server(() => {
+    start_line()
+    if is_muted { mute() }
+    since = checkpoint()
+    expect write_bytes(if is_at_panel { "panel" } else { "sensors" }, datagram, 100ms).bytes() == ""
+    expect since.was_logged(`"reason":"unreadable"`) == (datagram.size <= 512)
+    expect since.was_logged(`"msg":"tripped","cause":"unreadable"}`) == is_break
+
+    // No sensor's level or number has changed.
+    (sensors, panel) = (Device(8090), Device(8091))
+    state = if is_break { "tripped unreadable" } else if is_muted { "muted" } else { "guarding" }
+    sensors.expect_replies("beam1 2 clear, beam2 2 clear", "ok {state}")
+    if is_muted {
+      for lamp in lamps { _ = send("sensors", "{lamp} 3 clear") }
+    }
+
+    panel.expect_replies("reset 2", "ok guarding")
   })
 }
