@@ -47,7 +47,7 @@
 - A `forget` works whether the line is running, muted or tripped, and even just after a hold-up. A beam that comes back while resets are refused for one is silent at once.
 - A refused reset or `forget` uses up its number, so the panel has to be pressed again. A reset while the line isn't tripped does nothing else.
 - A trip keeps its first cause, and later faults aren't logged as trips until it's reset.
-- A datagram that's unreadable, too long or on the wrong port gets no reply and changes nothing.
+- A datagram that's unreadable, too long or on the wrong port gets no reply, and changes nothing unless it trips the line as `unreadable`.
 - A reply that can't be sent within 1 ms is dropped, so each holds up the datagrams behind it for no longer than that.
 - If either socket fails, the supervisor logs a `shutdown` trip, stops answering on both ports and exits with 1.
 - Unreadable datagrams, those on the wrong port and older numbers are logged as `datagram ignored`, at most once a second for each port.

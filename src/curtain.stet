@@ -42,6 +42,7 @@ pub type Cause =
   | missed_event(Sensor)  // It skipped a sequence number.
   | stalled               // The supervisor was held up, so it can't tell when things happened.
   | silent(Sensor)        // It gave no sign of life within `max_silence`.
+  | unreadable            // A datagram that couldn't be read may have reported a break.
 
 pub type Phase =
   | guarding
@@ -196,8 +197,8 @@ pub type Curtain {
     if old @phase is :tripped(_) { @phase == old @phase }
   }
 
-  // Nothing else changes a running line, since these three are the ones that claim a true cause.
-  claim every method except [report, advance, shut_down] {
+  // Nothing else changes a running line, since these four are the ones that claim a true cause.
+  claim every method except [report, advance, hear_unreadable_break, shut_down] {
     old @phase is :tripped(_) or @phase == old @phase
   }
 
@@ -300,6 +301,7 @@ spec fn Curtain.is_fault(self, cause: Cause, sensor: Sensor, reading: Reading) -
     :missed_event(skipper) =>
       sensor == skipper and @readings.get(sensor) is some(last) and reading.number > last.number + 1
     :startup | :shutdown | :window_expired(_) | :muting_timeout | :stalled | :silent(_) => false
+    :unreadable => false
   }
 }
 
@@ -669,6 +671,13 @@ pub fn Curtain.forget(edit self, number: SequenceNumber, sensor: Sensor) -> Outc
   @forgotten.add(sensor)
   @signs.remove(sensor)
   :forgot(sensor)
+}
+
+// There's no telling which sensor broke, so muting doesn't excuse it, and no reading changes.
+pub fn Curtain.hear_unreadable_break(edit self) {
+  claim old @phase is :tripped(_) or @phase is :tripped(:unreadable)
+
+  if @phase is not :tripped(_) { @phase = :tripped(:unreadable) }
 }
 
 pub fn Curtain.shut_down(edit self) {

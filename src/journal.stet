@@ -73,6 +73,6 @@ fn sensor_at_fault(cause: Cause) -> Sensor? {
   match cause {
     :beam_broken(sensor) | :followed(sensor) | :missed_event(sensor) | :silent(sensor) => sensor
     :out_of_order(lamp) | :cleared_early(lamp) | :window_expired(lamp) => :lamp(lamp)
-    :startup | :shutdown | :muting_timeout | :stalled => none
+    :startup | :shutdown | :muting_timeout | :stalled | :unreadable => none
   }
 }

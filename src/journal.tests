@@ -17,7 +17,7 @@ test "a trip gets one line, with its cause and the sensor at fault" (cause: Caus
       `,"sensor":"` + sensor.label() + `"}`
     :out_of_order(lamp) | :cleared_early(lamp) | :window_expired(lamp) =>
       `,"sensor":"` + lamp.label + `"}`
-    :startup | :shutdown | :muting_timeout | :stalled => "}"
+    :startup | :shutdown | :muting_timeout | :stalled | :unreadable => "}"
   }
 
   record_trip(cause)

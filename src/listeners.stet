@@ -5,7 +5,7 @@ import tasks
 import server/mailbox
 import ./backlog { Backlog }
 import ./curtain { Settings }
-import ./protocol { Answer, Listener, Request }
+import ./protocol { Answer, Listener, Message, Request }
 import ./supervisor { Requests }
 
 // A reply that can't be sent at once is dropped, since a beam break may be waiting behind it.
@@ -50,7 +50,8 @@ pub fn serve(listener: Listener, socket: net.Socket, settings: Settings) {
   claim before Udp.reply(_, to, bytes) {
     last receive returned :ok(_, sender)
       and to == sender
-      and last mailbox.call<Request, Answer>(_, request) returned answer
+      and last mailbox.call<Message, Answer>(_, message) returned answer
+      and message is :request(request)
       and bytes == protocol.format_reply(request, answer).bytes
       and after receive returned _ { mailbox.call called }
   }
@@ -60,11 +61,14 @@ pub fn serve(listener: Listener, socket: net.Socket, settings: Settings) {
   claim never uses Udp.reply_all
 
   // The supervisor gets what was parsed, and only from the port that it belongs on.
-  claim before mailbox.call<Request, Answer>(_, request) {
-    last protocol.parse_request returned parsed and parsed == request and match request {
-      :report(_, _) => listener is :sensors
-      :reset(_) | :forget(_, _) => listener is :panel
-      :status(_) | :sensors(_) => true
+  claim before mailbox.call<Message, Answer>(_, message) {
+    last protocol.parse_request(bytes) returned parsed and match message {
+      :request(request) => parsed == request and match request {
+        :report(_, _) => listener is :sensors
+        :reset(_) | :forget(_, _) => listener is :panel
+        :status(_) | :sensors(_) => true
+      }
+      :unreadable_break => parsed is none and bytes.contains("broken") and listener is :sensors
     }
   }
 
@@ -87,6 +91,13 @@ pub fn serve(listener: Listener, socket: net.Socket, settings: Settings) {
       or after protocol.parse_request returned some(:report(_, _)) { mailbox.call called }
   }
 
+  // Nor does it skip a break that it couldn't.
+  claim before receive {
+    listener is :panel or after protocol.parse_request(bytes) returned none {
+      not bytes.contains("broken") or mailbox.call called
+    }
+  }
+
   var warnings = Warnings {}, refusals = Warnings {}, long_ones = Warnings { interval: 1h }
   var datagram = List<u8>()
   datagram.reserve(max_udp_size + 1)  // With this much room, receiving is twice as fast.
@@ -104,6 +115,10 @@ pub fn serve(listener: Listener, socket: net.Socket, settings: Settings) {
     }
 
     request = protocol.parse_request(datagram) else {
+      if listener is :sensors and protocol.mentions_break(datagram) {
+        _ = mailbox.call(Requests, :unreadable_break) catch _ { return }
+      }
+
       warnings.ignored(datagram, "unreadable")
       continue
     }
@@ -113,7 +128,7 @@ pub fn serve(listener: Listener, socket: net.Socket, settings: Settings) {
       continue
     }
 
-    answer = mailbox.call(Requests, request) catch _ { return }
+    answer = mailbox.call(Requests, :request(request)) catch _ { return }
 
     // Repeats are routine, but an older number may mean that the sender has restarted.
     if answer.outcome is :ignored(highest) and request.number() < highest {

@@ -29,9 +29,9 @@ UnsentReplies is Udp {
 fn time_to_first_report() -> Duration {
   var first: MonotonicTime? = none
   loop {
-    (ticket, request) = mailbox.receive(Requests) else panic("the listener has stopped")
+    (ticket, message) = mailbox.receive(Requests) else panic("the listener has stopped")
     began = first else Clock.monotonic()
-    if request is :report(_, _) { return Clock.monotonic() - began }
+    if message is :request(:report(_, _)) { return Clock.monotonic() - began }
 
     first = began
     Requests.reply(ticket, Answer { outcome: :accepted, phase: :guarding })

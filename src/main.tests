@@ -312,6 +312,7 @@ test "a datagram that goes unheard is logged, but at most once a second" {
     each(("beam1 broken", "unreadable"), ("reset 2", "wrong_port"), ("A1 0 broken", "older_number"))
   with_server(() => {
     start_line()
+    _ = send("sensors", "beam2 2 broken")  // The unreadable break mustn't add a trip to the log.
     since = checkpoint()
     _ = send("sensors", "A1 1 clear")
     for _ in 0..3 { _ = send("sensors", datagram) }

@@ -148,6 +148,7 @@ type Step =
   | forget(Offset, Index)
   | wait(Seconds)
   | flood(Seconds)
+  | unreadable_break
   | move_pallet_in(LampCount)
   | clear_lamps(LampCount)
   | restart_line
@@ -200,6 +201,10 @@ fn Both.run(edit self, step: Step) {
     :flood(seconds) => {
       @curtain.advance(@curtain.now + 1s * seconds, none)
       @model.wait(seconds, is_flood: true)
+    }
+    :unreadable_break => {
+      @curtain.hear_unreadable_break()
+      @model.is_tripped = true
     }
     :move_pallet_in(count) => for index in 0..count { @run(:report(index, 1, :broken)) }
     :clear_lamps(count) => for index in 0..count { @run(:report(index, 1, :clear)) }

@@ -22,6 +22,9 @@ pub fn Request.number(self) -> SequenceNumber {
   }
 }
 
+// What a listener passes on to the supervisor. Only a request gets a reply.
+pub type Message = request(Request) | unreadable_break
+
 pub data Answer {
   outcome: Outcome,
   phase: Phase,
@@ -42,6 +45,13 @@ pub fn parse_request(datagram: [u8]) -> Request? {
     }
     else => none
   }
+}
+
+// Whether a datagram that couldn't be parsed may have been meant to report a break.
+pub fn mentions_break(datagram: [u8]) -> Bool {
+  claim never panics
+
+  datagram.contains("broken")
 }
 
 // A reply never parses as a request, so two supervisors can't be set answering each other.

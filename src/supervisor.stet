@@ -4,38 +4,39 @@ import server/mailbox
 import ./backlog { Backlog }
 import ./curtain { Attention, Curtain, Outcome, Phase, Settings }
 import ./journal
-import ./protocol { Answer, Request }
+import ./protocol { Answer, Message }
 
-pub shared port Requests = mailbox.Mailbox<Request, Answer>
+pub shared port Requests = mailbox.Mailbox<Message, Answer>
 
 // Answers requests in order of arrival, until it's canceled. It also wakes by itself, so that a
 // deadline or a hold-up trips the line even if nothing arrives. No request is older than `began`.
 pub fn run(settings: Settings, began: MonotonicTime) {
   // A caller is told what became of its own request, and the phase that this left the line in.
   claim before Requests.reply(ticket, answer) {
-    last mailbox.receive<Request, Answer> returned some((asker, asked))
+    last mailbox.receive<Message, Answer> returned some((asker, asked))
       and ticket == asker
-      and last apply(state, request) returned outcome
-      and request == asked
+      and last apply(state, message) returned outcome
+      and message == asked
       and answer.outcome == outcome
       and answer.phase == state.phase
-      and (request is not :sensors(_) or answer.attention == state.needing_attention())
-      and after mailbox.receive<Request, Answer> returned _ { apply called }
+      and (message is not :request(:sensors(_)) or answer.attention == state.needing_attention())
+      and after mailbox.receive<Message, Answer> returned _ { apply called }
   }
 
-  // The supervisor never makes up a report, a reset or a `forget` of its own.
+  // The supervisor never makes up a report, a break, a reset or a `forget` of its own.
+  claim never uses Curtain.hear_unreadable_break except [apply]
   claim never uses Curtain.report except [apply]
   claim never uses Curtain.reset except [apply]
   claim never uses Curtain.forget except [apply]
-  claim before apply(_, request) {
-    last mailbox.receive<Request, Answer> returned some((_, asked)) and request == asked
+  claim before apply(_, message) {
+    last mailbox.receive<Message, Answer> returned some((_, asked)) and message == asked
   }
 
   // A request is judged by a time that was read after it arrived, so no answer outlives a deadline.
   claim before apply(state, _) {
     last Clock.monotonic returned now
       and state.now == now
-      and after mailbox.receive<Request, Answer> returned _ { Clock.monotonic called }
+      and after mailbox.receive<Message, Answer> returned _ { Clock.monotonic called }
   }
 
   // The rules are told that the sensors' port has caught up only when its listener has noted that.
@@ -84,11 +85,16 @@ pub fn run(settings: Settings, began: MonotonicTime) {
     now = Clock.monotonic()
     change(edit state, (edit curtain) => curtain.advance(now, catch_ups))
 
-    (ticket, request) = call else continue
-    outcome = change(edit state, (edit curtain) => apply(edit curtain, request))
+    (ticket, message) = call else continue
+    outcome = change(edit state, (edit curtain) => apply(edit curtain, message))
     if outcome is :forgot(beam) { journal.record_forgotten(beam) }
 
-    attention: List<Attention> = if request is :sensors(_) { state.needing_attention() } else { [] }
+    attention: List<Attention> = if message is :request(:sensors(_)) {
+      state.needing_attention()
+    } else {
+      []
+    }
+
     Requests.reply(ticket, Answer { outcome, phase: state.phase, attention })
   }
 
@@ -123,32 +129,45 @@ fn change<R: Owned>(edit state: Curtain, step: fn(edit Curtain) -> R) -> R {
   result
 }
 
-fn apply(edit state: Curtain, request: Request) -> Outcome {
+fn apply(edit state: Curtain, message: Message) -> Outcome {
   claim never panics
 
-  claim match request {
-    :report(sensor, reading) =>
+  claim match message {
+    :request(:report(sensor, reading)) =>
       last Curtain.report(left, sensor, reading, _) returned result and identical(state, left)
-    :reset(number) => last Curtain.reset(left, number, _) returned result and identical(state, left)
-    :forget(number, sensor) =>
+    :request(:reset(number)) =>
+      last Curtain.reset(left, number, _) returned result and identical(state, left)
+    :request(:forget(number, sensor)) =>
       last Curtain.forget(left, number, sensor) returned result and identical(state, left)
-    :status(_) | :sensors(_) => result is :accepted and identical(state, old state)
+    :request(:status(_) | :sensors(_)) => result is :accepted and identical(state, old state)
+    :unreadable_break => result is :accepted
+      and last Curtain.hear_unreadable_break(left) returned _
+      and identical(state, left)
   }
 
   claim before Curtain.report(given, sensor, reading, heard_until) {
     identical(given, old state)
-      and request == :report(sensor, reading)
+      and message == :request(:report(sensor, reading))
       and last Backlog.heard_until returned heard_until
   }
 
   claim before Curtain.reset(given, number, heard_until) {
     identical(given, old state)
-      and request == :reset(number)
+      and message == :request(:reset(number))
       and last Backlog.heard_until returned heard_until
   }
 
   claim before Curtain.forget(given, number, sensor) {
-    identical(given, old state) and request == :forget(number, sensor)
+    identical(given, old state) and message == :request(:forget(number, sensor))
+  }
+
+  claim before Curtain.hear_unreadable_break(given) {
+    identical(given, old state) and message is :unreadable_break
+  }
+
+  :request(request) = message else {
+    state.hear_unreadable_break()
+    return :accepted
   }
 
   match request {

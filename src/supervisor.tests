@@ -6,6 +6,7 @@ import sim
 import system { LogLevel, LogRecord }
 import ./curtain { TimeLimit }
 import ./listeners
+import ./protocol { Request }
 import ./sensors { Level, Reading, Sensor, SequenceNumber }
 
 const settings = Settings {
@@ -60,9 +61,11 @@ fn is_never_muted_too_long() -> Bool {
   Clock.monotonic() - since <= settings.max_muting
 }
 
+fn submit(request: Request) -> Answer { mailbox.call(Requests, :request(request)) }
+
 fn report(label: Str, number: SequenceNumber, level: Level) -> Answer {
   sensor = Sensor.from_label(label) else panic("no such sensor")
-  mailbox.call(Requests, :report(sensor, Reading { number, level }))
+  submit(:report(sensor, Reading { number, level }))
 }
 
 // Stands in for a listener with nothing waiting on the sensors' port.
@@ -88,7 +91,7 @@ fn supervise_alone(max_silence: TimeLimit? = none, callers: fn()) {
         () => {
           for label in ["A1", "A2", "B1", "B2", "beam1"] { _ = report(label, 1, :clear) }
 
-          expect mailbox.call(Requests, :reset(1)).phase == :guarding
+          expect submit(:reset(1)).phase == :guarding
           callers()
         },
         () => run(Settings { ..settings, max_silence }, Clock.monotonic()),
@@ -126,7 +129,7 @@ test "a pallet, a person and the panel act at once, and the line is never muted 
       () => {
         for number in 2..5 {
           pause()
-          _ = mailbox.call(Requests, :reset(number))
+          _ = submit(:reset(number))
         }
       },
     )
@@ -172,7 +175,7 @@ test "a hold-up before the supervisor's first step keeps a reset from clearing t
     () => {
       for label in ["A1", "A2", "B1", "B2", "beam1"] { _ = report(label, 1, :clear) }
 
-      expect mailbox.call(Requests, :reset(1)).outcome == :refused(:stall)
+      expect submit(:reset(1)).outcome == :refused(:stall)
     },
     () => run(settings, began),
   )
@@ -198,7 +201,7 @@ test "steady polling doesn't hold off the end of muting" {
     enter()
     for number in 0..10 {
       _ = tasks.sleep(400ms)
-      _ = mailbox.call(Requests, :status(number))
+      _ = submit(:status(number))
     }
 
     expect Log.cycles == 1 and Log.trips == 2
@@ -216,7 +219,7 @@ test "the line trips as soon as a sensor is silent, while the others beat and th
           for number in 2..6 {
             _ = tasks.sleep(300ms)
             _ = match caller {
-              "panel" => mailbox.call(Requests, :reset(number))
+              "panel" => submit(:reset(number))
               "beam1" => report(caller, 1, :clear)  // It's stuck on its number.
               else => report(caller, number, :clear)
             }
@@ -226,15 +229,14 @@ test "the line trips as soon as a sensor is silent, while the others beat and th
     )
 
     expect Log.trips == 2 and 700ms < Log.last_trip - last_sign <= 700ms + 1ms
-    expect mailbox.call(Requests, :sensors(1)).attention
-      == [Attention { sensor: :beam(1), problem: :silent }]
+    expect submit(:sensors(1)).attention == [Attention { sensor: :beam(1), problem: :silent }]
   }))
 }
 
 test "of several forgets of one beam that arrive at once, just one is logged" {
   simulate(() => supervise(() => {
     _ = report("beam9", 1, :clear)
-    _ = tasks.map([2, 2, 3], number => mailbox.call(Requests, :forget(number, :beam(9))))
+    _ = tasks.map([2, 2, 3], number => submit(:forget(number, :beam(9))))
     expect Log.forgotten_beams == 1 and not Log.is_tripped
   }))
 }
@@ -246,13 +248,25 @@ test "a beam that breaks while the panel forgets it and resets leaves the line t
       () => report("beam9", 2, :broken),
       () => report("beam9", 1, :clear),  // a late copy
       () => {
-        _ = mailbox.call(Requests, :forget(2, :beam(9)))
-        mailbox.call(Requests, :reset(3))
+        _ = submit(:forget(2, :beam(9)))
+        submit(:reset(3))
       },
     )
 
-    expect mailbox.call(Requests, :reset(4)).phase == :tripped(:beam_broken(:beam(9)))
+    expect submit(:reset(4)).phase == :tripped(:beam_broken(:beam(9)))
     expect Log.trips == 2
+  }))
+}
+
+test "an unreadable break trips the line once, wherever it falls among a pallet's reports" {
+  simulate(() => supervise(() => {
+    _ = tasks.all(enter, () => {
+      for _ in 0..2 {
+        expect mailbox.call(Requests, :unreadable_break).phase == :tripped(:unreadable)
+      }
+    })
+
+    expect Log.trips == 2 and Log.is_tripped
   }))
 }
 
