@@ -1201,3 +1201,14 @@ test "of all unreadable datagrams, just the breaks on the sensors' port trip, an
     panel.expect_replies("reset 2", "ok guarding")
   })
 }
+
+test "someone who enters the curtain during a trip is logged" {
+  with_server(() => {
+    start_line()
+    since = checkpoint()
+    reports = "B1 2 broken, B1 3 clear, beam1 2 broken, beam1 3 clear"
+    Device(8090).expect_replies(reports, "ok tripped out_of_order")
+    expect logged(since) == ["tripped cause:out_of_order sensor:B1", "curtain entered sensor:beam1"]
+    expect since.was_logged(`"level":"warn","msg":"curtain entered"`)
+  })
+}
