@@ -23,6 +23,7 @@
 14. A `forget` never clears a trip by itself.
 15. No lamp, and no beam up to `--beams`, is ever forgotten.
 16. The line never runs on while the supervisor has been behind on the sensors' port for longer than `--max-stall`.
+17. Whenever someone enters a clear curtain during a trip, that trip's log says so.
 
 ## Other rules
 
@@ -47,6 +48,7 @@
 - A `forget` works whether the line is running, muted or tripped, and even just after a hold-up. A beam that comes back while resets are refused for one is silent at once.
 - A refused reset or `forget` uses up its number, so the panel has to be pressed again. A reset while the line isn't tripped does nothing else.
 - A trip keeps its first cause, and later faults aren't logged as trips until it's reset.
+- A second `curtain entered` in a trip is logged from exactly a second after the last. A break that waited through a hold-up is an entry during the `stalled` trip.
 - A datagram that's unreadable, too long or on the wrong port gets no reply, and changes nothing unless it trips the line as `unreadable`.
 - A reply that can't be sent within 1 ms is dropped, so each holds up the datagrams behind it for no longer than that.
 - If either socket fails, the supervisor logs a `shutdown` trip, stops answering on both ports and exits with 1.

@@ -6,6 +6,9 @@ part good_pallet
 
 pub type TimeLimit = Duration where it > 0s, "must be more than 0s"
 
+// A beam that chatters during a trip mustn't crowd the log.
+const entry_interval = 1s
+
 // A lamp's window is the longest that its break may come after the break of the lamp before.
 pub data Settings {
   beams: BeamNumber,
@@ -53,6 +56,7 @@ pub type Phase =
 // What became of a sensor's report, or of a request from the panel.
 pub type Outcome =
   | accepted
+  | entered(Sensor)                   // It was accepted, and staff must be told of that break.
   | forgot(Sensor)                    // It was accepted, and the beam has just stopped counting.
   | ignored(highest: SequenceNumber)  // Its number was a repeat, or older.
   | refused(Blocker)
@@ -97,6 +101,9 @@ pub type Curtain {
 
   // While it's muted, when a broken beam last cleared in this cycle.
   last_clearing: MonotonicTime? = none,
+
+  // While it's tripped, when a report's outcome was last `entered` in this trip.
+  last_entry: MonotonicTime? = none,
 
   // Every time that a lamp has changed its level. It's only for the claims, and isn't stored.
   lamp_changes: ProofOnly<List<LampChange>> = proof_only([]),
@@ -148,6 +155,10 @@ pub type Curtain {
 
   // A cycle can't inherit a gap from the one before.
   claim if @phase is :entering(_, _) { @last_clearing is none }
+
+  // Nor can a trip inherit an entry, which would keep its own first one out of the log.
+  claim @phase is :tripped(_) or @last_entry is none
+  claim every method except [report] { @phase is not :tripped(_) or @last_entry == old @last_entry }
 
   // The curtain is never left muted with nothing at the lamps.
   claim if @phase is :muted(_) {
@@ -484,10 +495,24 @@ pub fn Curtain.report(
   heard_until: MonotonicTime,
 ) -> Outcome {
   // A repeated or older number changes nothing. Any other report becomes the sensor's reading.
-  claim if (old self).has_seen(sensor, reading.number) {
-    result is :ignored(_) and identical(self, old self)
+  spec is_new = not (old self).has_seen(sensor, reading.number)
+  claim if is_new {
+    result is :accepted | :entered(_) and @readings.get(sensor) == reading
   } else {
-    result is :accepted and @readings.get(sensor) == reading
+    result is :ignored(_) and identical(self, old self)
+  }
+
+  // Staff are told of a break in a clear curtain during a trip, and of nothing else, unless they
+  // were told of one in this trip less than a second ago.
+  spec enters = is_new
+    and old @phase is :tripped(_)
+    and sensor is :beam(_)
+    and reading.level is :broken
+    and (old self).are_beams_clear()
+  claim if enters and not (old @last_entry is some(told) and @now - told < 1s) {
+    result == :entered(sensor) and @last_entry == @now
+  } else {
+    result is not :entered(_) and @last_entry == old @last_entry
   }
 
   // A sensor that has restarted goes on from this number, and would go unheard if it were too low.
@@ -499,14 +524,12 @@ pub fn Curtain.report(
 
   // A forgotten beam counts again from its next newly numbered report, and only from that.
   claim every other: Sensor {
-    @forgotten.has(other)
-      == ((old @forgotten).has(other) and not (other == sensor and result is :accepted))
+    @forgotten.has(other) == ((old @forgotten).has(other) and not (other == sensor and is_new))
   }
 
   // A newly numbered report is a sign of life, from its own sensor alone, unless it comes while
   // resets are refused for a hold-up.
-  spec is_sign =
-    result is :accepted and not (old @phase is :tripped(_) and (old self).is_too_soon(heard_until))
+  spec is_sign = is_new and not (old @phase is :tripped(_) and (old self).is_too_soon(heard_until))
   claim every other: Sensor {
     @signs.latest.get(other)
       == if other == sensor and is_sign { some(@now) } else { (old @signs).latest.get(other) }
@@ -520,7 +543,7 @@ pub fn Curtain.report(
   }
 
   // The history gets each change of a lamp's level, and nothing else.
-  claim if result is :accepted
+  claim if is_new
       and sensor is :lamp(lamp)
       and (old @readings).get(sensor)?.level != reading.level {
     @lamp_changes == old @lamp_changes + [LampChange { lamp, level: reading.level, at: @now }]
@@ -529,12 +552,12 @@ pub fn Curtain.report(
   }
 
   // A beam break while the curtain isn't muted always trips.
-  claim if result is :accepted and sensor is :beam(_) and reading.level is :broken {
+  claim if is_new and sensor is :beam(_) and reading.level is :broken {
     old @phase is :muted(_) or @phase is :tripped(_)
   }
 
   // A cycle starts with no clearing, and neither a lamp nor a repeated level makes one.
-  claim if result is :accepted and @phase is :muted(_) {
+  claim if is_new and @phase is :muted(_) {
     if old @phase is not :muted(_) {
       @last_clearing is none
     } else if sensor is :beam(_) and (old self).is_broken(sensor) and reading.level is :clear {
@@ -550,7 +573,7 @@ pub fn Curtain.report(
   }
 
   // It trips a running line exactly if the report is a fault, and names that as the cause.
-  claim if result is :accepted and old @phase is not :tripped(_) {
+  claim if is_new and old @phase is not :tripped(_) {
     match @phase {
       :tripped(cause) => (old self).is_fault(cause, sensor, reading)
       else => every cause: Cause { not (old self).is_fault(cause, sensor, reading) }
@@ -562,6 +585,8 @@ pub fn Curtain.report(
 
   // A report that waited through a hold-up may be from a sensor that has died since.
   is_sign_of_life = not @is_recovering(heard_until)
+  is_entry = @is_entry_to_log(sensor, reading.level)
+  if is_entry { @last_entry = @now }
   @phase = @phase_after(sensor, reading, previous)
   if sensor is :lamp(lamp) and previous?.level != reading.level {
     @lamp_changes =
@@ -577,7 +602,7 @@ pub fn Curtain.report(
   @readings[sensor] = reading
   @forgotten.swap_remove(sensor)
   if is_sign_of_life { @signs.note(sensor, @now) }
-  :accepted
+  if is_entry { :entered(sensor) } else { :accepted }
 }
 
 // A refused reset uses up its number, so that a late copy can't restart the line by surprise.
@@ -624,6 +649,7 @@ pub fn Curtain.reset(edit self, number: SequenceNumber, heard_until: MonotonicTi
   if @reset_blocker() is some(blocker) { return :refused(blocker) }
 
   @phase = :guarding
+  @last_entry = none
   :accepted
 }
 
@@ -747,6 +773,14 @@ fn Curtain.is_recovering(self, heard_until: MonotonicTime) -> Bool {
   @phase is :tripped(_)
     and @stall_end is some(end)
     and (@now - end <= @settings.max_stall or heard_until < end)
+}
+
+// Whether a new report shows someone entering during a trip, and it's time to tell staff.
+fn Curtain.is_entry_to_log(self, sensor: Sensor, level: Level) -> Bool {
+  if @phase is not :tripped(_) or sensor is :lamp(_) or level is :clear { return false }
+  if @last_entry is some(last) and @now - last < entry_interval { return false }
+
+  @broken_beam() is none
 }
 
 fn Curtain.phase_after(self, sensor: Sensor, reading: Reading, previous: Reading?) -> Phase {

@@ -23,7 +23,7 @@ fn Curtain.set(edit self, labels: Str, level: Level) {
   for label in labels.words() {
     sensor = sensor_named(label)
     number = (@readings.get(sensor)?.number else 0) + 1
-    expect @hear(sensor, Reading { number, level }) == :accepted
+    expect @hear(sensor, Reading { number, level }) is :accepted | :entered(_)
   }
 }
 
@@ -616,4 +616,26 @@ test "a forgotten beam that comes back just after a hold-up is silent, and can b
   expect curtain.needing_attention() == [Attention { sensor: :beam(3), problem: :silent }]
   expect curtain.forget(3, :beam(3)) == :forgot(:beam(3))
   expect curtain.needing_attention().is_empty() and curtain.press(4) == :refused(:stall)
+}
+
+test "a later entry in a trip is told from exactly a second after the last one that was" {
+  (lateness, outcome) = each((0s, Outcome.accepted), (1us, Outcome.entered(:beam(2))))
+  var curtain = running()
+  curtain.set("B1", :broken)
+  for _ in 0..2 {
+    curtain.set("beam1", :broken)
+    curtain.set("beam1", :clear)
+    curtain.wait(400ms)
+  }
+
+  curtain.wait(200ms - 1us + lateness)
+  expect curtain.hear(:beam(2), Reading { number: 2, level: :broken }) == outcome
+}
+
+test "a break that waited through a hold-up is an entry, even at a forgotten beam" {
+  beam = sensor_named(each("beam1", "beam3"))
+  var curtain = with_forgotten_beam()
+  curtain.wait(1m)
+  expect curtain.hear(beam, Reading { number: 2, level: :broken }) == :entered(beam)
+  expect curtain.phase == :tripped(:stalled)
 }

@@ -1,4 +1,5 @@
-// What commissioning staff read afterwards: every muting cycle, trip, reset and forgotten beam.
+// What commissioning staff read afterwards: every muting cycle, trip, reset and forgotten beam, and
+// whether anyone entered during a trip.
 import logging
 import ./curtain { Cause, Curtain, Phase }
 import ./sensors { Sensor }
@@ -50,6 +51,10 @@ pub fn record_change(before: Phase, state: Curtain) {
     :tripped(cause) => record_trip(cause)
     :guarding | :entering(_, _) => {}
   }
+}
+
+pub fn record_entry(beam: Sensor) {
+  logging.warn("curtain entered", [("sensor", "{beam.label()}")])
 }
 
 pub fn record_forgotten(beam: Sensor) {

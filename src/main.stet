@@ -80,6 +80,7 @@ fn serve(
   claim never uses Log except [
     journal.record_start,
     journal.record_change,
+    journal.record_entry,
     journal.record_forgotten,
     listeners.Warnings.warn,
   ]

@@ -92,7 +92,7 @@ pub fn format_reply(request: Request, answer: Answer) -> Text {
   match answer.outcome {
     :accepted if request is :sensors(_) and not answer.attention.is_empty() =>
       format_list_reply(number, answer.phase, sensor_list(answer.attention))
-    :accepted | :forgot(_) => "{name} {number} ok {state}\n"
+    :accepted | :entered(_) | :forgot(_) => "{name} {number} ok {state}\n"
     :ignored(highest) => "{name} {highest} ignored {state}\n"
     :refused(_) => "{name} {number} refused {state}\n"
   }

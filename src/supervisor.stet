@@ -56,6 +56,15 @@ pub fn run(settings: Settings, began: MonotonicTime) {
 
   claim before journal.record_forgotten(beam) { last apply returned :forgot(beam) }
 
+  // The same goes for each entry during a trip.
+  claim before Requests.reply(_, answer) {
+    if answer.outcome is :entered(beam) {
+      after apply returned _ { journal.record_entry(beam) called }
+    }
+  }
+
+  claim before journal.record_entry(beam) { last apply returned :entered(beam) }
+
   // The log ends with the line tripped, so no muting cycle is left open.
   claim last journal.record_change(_, state) returned _ and state.phase is :tripped(_)
 
@@ -87,6 +96,7 @@ pub fn run(settings: Settings, began: MonotonicTime) {
 
     (ticket, message) = call else continue
     outcome = change(edit state, (edit curtain) => apply(edit curtain, message))
+    if outcome is :entered(beam) { journal.record_entry(beam) }
     if outcome is :forgot(beam) { journal.record_forgotten(beam) }
 
     attention: List<Attention> = if message is :request(:sensors(_)) {

@@ -26,6 +26,7 @@ shared type WatchedLine {
   last_trip: MonotonicTime = MonotonicTime.distant_past(),
   cycles: Int = 0,
   trips: Int = 0,
+  entries: Int = 0,
   forgotten_beams: Int = 0,
 }
 
@@ -45,6 +46,7 @@ WatchedLine is Log {
         @last_trip = Clock.monotonic()
         @trips += 1
       }
+      "curtain entered" => @entries += 1
       "beam forgotten" => @forgotten_beams += 1
       "reset" => @is_tripped = false
       else => {}
@@ -267,6 +269,14 @@ test "an unreadable break trips the line once, wherever it falls among a pallet'
     })
 
     expect Log.trips == 2 and Log.is_tripped
+  }))
+}
+
+test "of several beams that break at once during a trip, just one is logged as an entry" {
+  simulate(() => supervise(() => {
+    _ = report("B1", 2, :broken)
+    _ = tasks.map(["beam1", "beam1", "beam2", "beam3"], label => report(label, 2, :broken))
+    expect Log.entries == 1
   }))
 }
 
