@@ -1280,3 +1280,15 @@ fn Device.await_earlier_reports(self) {
   @post("status 0")
   expect @reply().starts_with("status 0 ok")
 }
+
+test "a pallet that backs out isn't logged as passed" {
+  with_server(() => {
+    start_line()
+    sensors = Device(8090)
+    since = checkpoint()
+    sensors.enter(2)
+    sensors.expect_replies("B2 3 clear, B1 3 clear, A2 3 clear", "ok muted")
+    sensors.expect_replies("A1 3 clear", "ok guarding")
+    expect logged(since) == ["muting started", "muting ended result:backed_out duration_ms:0"]
+  })
+}
