@@ -1292,3 +1292,25 @@ test "a pallet that backs out isn't logged as passed" {
     expect logged(since) == ["muting started", "muting ended result:backed_out duration_ms:0"]
   })
 }
+
+test "in all 24 orders of clearing, the last lamp says which way the pallet left" {
+  var left = copy lamps[..], order = List<Text>()
+  while not left.is_empty() { order.push(left.remove(each(0..left.size))) }
+
+  result = if order[3].starts_with("A") { "backed_out" } else { "passed" }
+  with_server(() => {
+    start_line()
+    var plant = Plant { device: Device(8090) }
+    for lamp in lamps { plant.sensors[lamp] = FakeSensor { number: 1 } }
+
+    // The cycle before has no bearing, and nor do the heartbeats of lamps that have cleared.
+    since = checkpoint()
+    plant.set("A1 A2 B1 B2", "broken")
+    plant.set("B2 B1 A2 A1", "clear")
+    plant.set("A1 A2 B1 B2", "broken")
+    for count in 1..=4 { plant.set(order[..count].join(" "), "clear") }
+
+    Device(8090).expect_replies("status 1", "ok guarding")
+    expect logged(since)[2..] == ["muting started", "muting ended result:{result} duration_ms:0"]
+  })
+}
