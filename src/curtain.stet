@@ -53,6 +53,9 @@ pub type Phase =
   | muted(since: MonotonicTime)
   | tripped(Cause)
 
+// How a muting cycle ended.
+pub type CycleResult = passed | backed_out | tripped
+
 // What became of a sensor's report, or of a request from the panel.
 pub type Outcome =
   | accepted
@@ -104,6 +107,9 @@ pub type Curtain {
 
   // While it's tripped, when a report's outcome was last `entered` in this trip.
   last_entry: MonotonicTime? = none,
+
+  // The lamp that changed its level last, which tells which way a pallet left.
+  last_lamp: Lamp? = none,
 
   // Every time that a lamp has changed its level. It's only for the claims, and isn't stored.
   lamp_changes: ProofOnly<List<LampChange>> = proof_only([]),
@@ -186,6 +192,7 @@ pub type Curtain {
   claim every method except [report] {
     identical(@readings, old @readings)
       and @lamp_changes == old @lamp_changes
+      and @last_lamp == old @last_lamp
       and @last_clearing == old @last_clearing
   }
 
@@ -567,6 +574,17 @@ pub fn Curtain.report(
     }
   }
 
+  // Only the last lamp's clearing ends a cycle without a trip. The pallet has passed if that's B1
+  // or B2, and has backed out if it's A1 or A2.
+  claim if old @phase is :muted(_) and @phase is not :muted(_) | :tripped(_) {
+    (every lamp: Lamp { (old self).is_broken(:lamp(lamp)) == (sensor == :lamp(lamp)) })
+      and match sensor {
+        :lamp(:a1 | :a2) => @cycle_result() is :backed_out
+        :lamp(:b1 | :b2) => @cycle_result() is :passed
+        :beam(_) => false
+      }
+  }
+
   // A lost or overtaken report can't hide a person.
   claim if (old @readings).get(sensor) is some(last) and reading.number > last.number + 1 {
     @phase is :tripped(_)
@@ -589,6 +607,7 @@ pub fn Curtain.report(
   if is_entry { @last_entry = @now }
   @phase = @phase_after(sensor, reading, previous)
   if sensor is :lamp(lamp) and previous?.level != reading.level {
+    @last_lamp = lamp
     @lamp_changes =
       proof_only(@lamp_changes + [LampChange { lamp, level: reading.level, at: @now }])
   }
@@ -710,6 +729,14 @@ pub fn Curtain.shut_down(edit self) {
   claim old @phase is :tripped(_) or @phase is :tripped(:shutdown)
 
   if @phase is not :tripped(_) { @phase = :tripped(:shutdown) }
+}
+
+// Only for a curtain whose muting has just ended.
+pub fn Curtain.cycle_result(self) -> CycleResult {
+  claim (result is :tripped) == (@phase is :tripped(_))
+
+  if @phase is :tripped(_) { return :tripped }
+  if @last_lamp is some(:a1 | :a2) { :backed_out } else { :passed }
 }
 
 // The sensors that would hold off a reset now, whether or not the line is tripped.

@@ -1,7 +1,7 @@
 // What commissioning staff read afterwards: every muting cycle, trip, reset and forgotten beam, and
 // whether anyone entered during a trip.
 import logging
-import ./curtain { Cause, Curtain, Phase }
+import ./curtain { Cause, Curtain, CycleResult, Phase }
 import ./sensors { Sensor }
 
 pub fn record_start(state: Curtain) {
@@ -32,9 +32,9 @@ pub fn record_change(before: Phase, state: Curtain) {
   claim (record_muting_start called) == (state.phase is :muted(_) and before != state.phase)
   claim (record_muting_end called) == (before is :muted(_) and before != state.phase)
 
-  // A cycle is logged with its own length, and with the phase that ended it.
-  claim before record_muting_end(duration, next) {
-    before is :muted(since) and duration == state.now - since and next == state.phase
+  // A cycle is logged with its own length, and with how it ended.
+  claim before record_muting_end(duration, ending) {
+    before is :muted(since) and duration == state.now - since and ending == state.cycle_result()
   }
 
   // A request that changes nothing costs the log nothing.
@@ -43,7 +43,7 @@ pub fn record_change(before: Phase, state: Curtain) {
   after = state.phase
   if after == before { return }
 
-  if before is :muted(since) { record_muting_end(state.now - since, after) }
+  if before is :muted(since) { record_muting_end(state.now - since, state.cycle_result()) }
   if before is :tripped(_) { logging.info("reset") }
 
   match after {
@@ -63,9 +63,13 @@ pub fn record_forgotten(beam: Sensor) {
 
 fn record_muting_start() { logging.info("muting started") }
 
-fn record_muting_end(duration: Duration, next: Phase) {
-  result: LogLine = if next is :tripped(_) { "tripped" } else { "passed" }
-  logging.log(:info, "muting ended", [("result", result)], [("duration_ms", duration.ms())])
+fn record_muting_end(duration: Duration, ending: CycleResult) {
+  logging.log(
+    :info,
+    "muting ended",
+    [("result", "{ending.name}")],
+    [("duration_ms", duration.ms())],
+  )
 }
 
 fn record_trip(cause: Cause) {
