@@ -1314,3 +1314,18 @@ test "in all 24 orders of clearing, the last lamp says which way the pallet left
     expect logged(since)[2..] == ["muting started", "muting ended result:{result} duration_ms:0"]
   })
 }
+
+test "a cycle whose end is noticed late is logged with the maximum as its length" {
+  (before, pause, cause) = each((0s, 2s, "stalled"), (990ms, 11ms, "muting_timeout"))
+  with_server(() => {
+    restart_with(readme_flags.replace("--max-muting 10s", "--max-muting 1s"))
+    start_line()
+    since = checkpoint()
+    Device(8090).enter(2)
+    wait(before)
+    hold_up(pause, () => {})
+    wait(10ms)
+    expect logged(since)
+      == ["muting started", "muting ended result:tripped duration_ms:1000", "tripped cause:{cause}"]
+  })
+}
