@@ -37,6 +37,9 @@ pub fn record_change(before: Phase, state: Curtain) {
     before is :muted(since) and duration == state.now - since and ending == state.cycle_result()
   }
 
+  // No cycle is logged as longer than the maximum.
+  claim before record_muting_end(duration, _) { duration <= state.settings.max_muting }
+
   // A request that changes nothing costs the log nothing.
   claim if before == state.phase { Log.record never called }
 
