@@ -24,6 +24,7 @@
 15. No lamp, and no beam up to `--beams`, is ever forgotten.
 16. The line never runs on while the supervisor has been behind on the sensors' port for longer than `--max-stall`.
 17. Whenever someone enters a clear curtain during a trip, that trip's log says so.
+18. No cycle is logged as longer than `--max-muting`.
 
 ## Other rules
 

@@ -34,7 +34,9 @@ pub fn record_change(before: Phase, state: Curtain) {
 
   // A cycle is logged with its own length, and with how it ended.
   claim before record_muting_end(duration, ending) {
-    before is :muted(since) and duration == state.now - since and ending == state.cycle_result()
+    before is :muted(since)
+      and duration == min(state.now - since, state.settings.max_muting)
+      and ending == state.cycle_result()
   }
 
   // No cycle is logged as longer than the maximum.
@@ -46,7 +48,11 @@ pub fn record_change(before: Phase, state: Curtain) {
   after = state.phase
   if after == before { return }
 
-  if before is :muted(since) { record_muting_end(state.now - since, state.cycle_result()) }
+  if before is :muted(since) {
+    // Muting is over at its maximum, even if that's noticed later.
+    record_muting_end(min(state.now - since, state.settings.max_muting), state.cycle_result())
+  }
+
   if before is :tripped(_) { logging.info("reset") }
 
   match after {

@@ -514,7 +514,7 @@ test "a hold-up ends a muting cycle, and is the cause even if it outlasts the ma
     expect send("sensors", "status 1") == "status 1 ok tripped stalled"
     expect logged(since) == [
       "muting started",
-      "muting ended result:tripped duration_ms:{first_gap(since).ms()}",
+      "muting ended result:tripped duration_ms:{min(first_gap(since), 10s).ms()}",
       "tripped cause:stalled",
     ]
   })
