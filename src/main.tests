@@ -903,10 +903,9 @@ fn Plant.expect_no_reply(edit self, device: Device, datagram: Str) {
   expect tasks.all(() => @run(1s), () => device.reply()).1 == ""
 }
 
-test "a slow pallet, sensors that die or stick, and a stray beam, in turn on README.md's settings" {
-  with_server(() => {
+test "a slow pallet, faulty sensors, floods and unseen people, in turn on README.md's settings" {
+  with_slow_server((sensors, panel) => {
     restart_with("{readme_flags} --max-silence 1s")
-    (sensors, panel) = (Device(8090), Device(8091))
     var plant = Plant { device: Device(8090) }
 
     // Heartbeats keep the line running.
@@ -1040,7 +1039,114 @@ test "a slow pallet, sensors that die or stick, and a stray beam, in turn on REA
     plant.sensors["beam9"] = FakeSensor { number: 3 }
     plant.run(1.3s)
     panel.expect_replies("reset 17", "ok guarding")
+
+    flood_each_port(edit plant, sensors, panel)
+    send_unreadable_breaks(edit plant, sensors, panel)
+    enter_during_trips(edit plant, sensors, panel)
+    back_out_and_pass(edit plant, sensors)
   })
+}
+
+// Work takes no time here, so slow polls stand for the `sensors 1` of test/run.stet.
+fn flood_each_port(edit plant: Plant, sensors: Device, panel: Device) {
+  var since = checkpoint()
+  _ = tasks.all(
+    () => {
+      plant.run(600ms)
+      panel.expect_replies("status 4", "ok tripped stalled")
+      panel.expect_replies("reset 18", "refused tripped stalled")
+      plant.run(2.4s)
+    },
+    () => flood(8090, 2s),
+  )
+
+  panel.expect_replies("reset 19", "ok guarding")
+  expect logged(since) == ["tripped cause:stalled", "reset refused reason:stalled", "reset"]
+
+  since = checkpoint()
+  _ = tasks.all(
+    () => {
+      plant.run(600ms)
+      plant.set("A1 A2 B1 B2", "broken")
+      plant.run(500ms)
+      plant.set("A1 A2 B1 B2", "clear")
+      plant.run(900ms)
+    },
+    () => flood(8091, 2s),
+  )
+
+  sensors.expect_replies("status 5", "ok guarding")
+  expect logged(since) == ["muting started", "muting ended result:passed duration_ms:500"]
+}
+
+fn send_unreadable_breaks(edit plant: Plant, sensors: Device, panel: Device) {
+  for datagram in ["hello", "beam0 1 clear"] { plant.expect_no_reply(sensors, datagram) }
+
+  plant.expect_no_reply(panel, "beam0 2 broken")
+  sensors.expect_replies("status 6", "ok guarding")
+  var since = checkpoint()
+  plant.expect_no_reply(sensors, "beam0 2 broken")
+  sensors.expect_replies("sensors 12", "ok tripped unreadable")
+  expect logged(since)
+    == ["tripped cause:unreadable", "datagram ignored reason:unreadable text:beam0 2 broken"]
+  panel.expect_replies("reset 20", "ok guarding")
+
+  since = checkpoint()
+  plant.set("A1 A2 B1 B2", "broken")
+  plant.expect_no_reply(sensors, "beam1 -2 broken")
+  sensors.expect_replies("status 7", "ok tripped unreadable")
+  expect logged(since) == [
+    "muting started",
+    "muting ended result:tripped duration_ms:0",
+    "tripped cause:unreadable",
+    "datagram ignored reason:unreadable text:beam1 -2 broken",
+  ]
+  plant.set("A1 A2 B1 B2", "clear")
+  sensors.await_earlier_reports()
+  panel.expect_replies("reset 21", "ok guarding")
+}
+
+fn Plant.break_and_clear(edit self, labels: Str) {
+  @set(labels, "broken")
+  @set(labels, "clear")
+}
+
+fn enter_during_trips(edit plant: Plant, sensors: Device, panel: Device) {
+  var since = checkpoint()
+  for labels in ["B1", "beam1 beam2", "beam1"] { plant.break_and_clear(labels) }
+
+  plant.run(1.5s)
+  plant.break_and_clear("beam2")
+  sensors.expect_replies("status 8", "ok tripped out_of_order")
+  expect logged(since) == [
+    "tripped cause:out_of_order sensor:B1",
+    "curtain entered sensor:beam1",
+    "curtain entered sensor:beam2",
+  ]
+  panel.expect_replies("reset 22", "ok guarding")
+
+  since = checkpoint()
+  plant.break_and_clear("beam1 beam2")
+  sensors.await_earlier_reports()
+  expect logged(since) == ["tripped cause:beam_broken sensor:beam1"]
+
+  since = checkpoint()
+  plant.set("beam2", "broken")
+  plant.run(1.5s)
+  plant.set("beam2", "clear")
+  sensors.await_earlier_reports()
+  expect logged(since) == ["curtain entered sensor:beam2"]
+  panel.expect_replies("reset 23", "ok guarding")
+}
+
+fn back_out_and_pass(edit plant: Plant, sensors: Device) {
+  for (order, result) in [("B2 B1 A2 A1", "backed_out"), ("A1 A2 B2 B1", "passed")] {
+    since = checkpoint()
+    plant.set("A1 A2 B1 B2", "broken")
+    plant.set(order, "clear")
+    sensors.expect_replies("status 9", "ok guarding")
+    expect logged(since) == ["muting started", "muting ended result:{result} duration_ms:0"]
+  }
 }
 
 test "each forgotten beam is logged, however close together, even without --max-silence" {

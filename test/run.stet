@@ -20,10 +20,15 @@ fn send(socket: net.Socket, request: Str) {
   if Udp.write(socket, request) is not :sent { panic("couldn't send {request}") }
 }
 
-fn expect_reply(socket: net.Socket, request: Str, expected: Str) {
+fn ask(socket: net.Socket, request: Str) -> List<u8> {
   send(socket, request)
   var reply = List<u8>()
   _ = tasks.limit_waits(10s, () => Udp.receive(socket, edit reply, 512))
+  reply
+}
+
+fn expect_reply(socket: net.Socket, request: Str, expected: Str) {
+  reply = ask(socket, request)
   if reply != "{expected}\n" { panic("{request} got {reply.utf8_lossy()}, not {expected}") }
 }
 
@@ -96,6 +101,53 @@ fn pause_line(server: exec.Child, port: net.Port, panel_port: net.Port) {
   expect_reply(panel, "reset 4", "reset 4 ok guarding")
 }
 
+// Sends `sensors 1` far faster than it can be answered, until it's canceled. A long run of
+// datagrams that are too long comes now and then, which a socket could take for an empty queue.
+fn flood(port: net.Port) {
+  (socket, too_long) = (connect(port), "".pad_end(513))
+  while tasks.sleep(0s) is :woke {
+    for _ in 0..200 { _ = Udp.write(socket, "sensors 1") }
+    for _ in 0..100 { _ = Udp.write(socket, too_long) }
+  }
+}
+
+// On a busy machine the flood can have gaps, so this waits for the trip.
+fn await_trip(panel: net.Socket) {
+  for _ in 0..100 {
+    _ = tasks.sleep(200ms)
+    if ask(panel, "status 1") != "status 1 ok guarding\n" { return }
+  }
+}
+
+fn flood_line(port: net.Port, panel_port: net.Port) {
+  (sensors, panel) = (connect(port), connect(panel_port))
+  tasks.cancel_when(
+    () => {
+      _ = tasks.sleep(2.5s)
+      expect_reply(sensors, "status 1", "status 1 ok guarding")
+    },
+    () => flood(panel_port),
+  )
+
+  _ = tasks.sleep(2s)  // Until the panel's queue has room, a poll could be lost.
+  tasks.cancel_when(
+    () => {
+      await_trip(panel)
+      expect_reply(panel, "reset 5", "reset 5 refused tripped stalled")
+    },
+    () => flood(port),
+  )
+
+  _ = tasks.sleep(5s)
+  expect_reply(panel, "reset 6", "reset 6 ok guarding")
+}
+
+// Every beam breaks during a trip, and only the first is an entry.
+fn enter_tripped_line(port: net.Port) {
+  send(connect(port), "beam0 1 broken")
+  report_all_beams(port, 4, "broken", "tripped unreadable")
+}
+
 // Every sensor reports once a second, for more than twice the limit, and then they all stop.
 fn beat_line(port: net.Port, panel_port: net.Port) {
   (sensors, panel) = (connect(port), connect(panel_port))
@@ -163,12 +215,19 @@ fn main() {
   server = start(flags, "log")
   run_line(port, panel_port)
   pause_line(server, port, panel_port)
+  flood_line(port, panel_port)
+  enter_tripped_line(port)
   stop(server)
 
   log = io.read("log").utf8_lossy()
   if log.count(`"result":"passed"`) != pallets { panic("the log lacks some muting cycles") }
   if log.count(`"cause":"muting_timeout"`) != 1 { panic("the log lacks the trip") }
-  if log.count(`"cause":"stalled"`) != 1 { panic("the log lacks the hold-up") }
+  if log.count(`"cause":"stalled"`) != 2 { panic("the log lacks a hold-up") }
+  if log.count(`"result":"tripped","duration_ms":5000}`) != 1 {
+    panic("the timeout's length is off")
+  }
+
+  if log.count(`"msg":"curtain entered"`) != 1 { panic("the log doesn't have just one entry") }
 
   beating_server = start("{flags} --max-silence 3s", "beating-log")
   beat_line(port, panel_port)
