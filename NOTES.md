@@ -2,8 +2,7 @@
 
 ## Open questions
 
-- Should staff be able to forget a beam whose latest report is `broken`? The ticket has any beam above `--beams` forgotten, but a reset could then restart the line with someone in a real beam, against rule 3. So that `forget` is refused, even if the beam is silent too. After a stray `broken`, the beam has to report clear first.
-- Should `forget` drop the beam's sequence number too? A late copy of the stray report would then bring the beam back and stop the line, against rule 4. So the number is kept, and a beam that's plugged in again has to go on from it, like any sensor that restarts.
+- Should a break that's only suspected be logged as `curtain entered`? During a trip, an unreadable break or a skipped number may mean that someone has entered, which rule 17 wants logged. But the ticket's line needs a beam that's known to have broken, so it's only logged for a readable `broken` from a beam that wasn't broken already.
 
 ## Rules that must always hold
 
@@ -45,6 +44,7 @@
 - A sensor that was healthy through a hold-up can be silent after it, until its next heartbeat.
 - `sensors` lists only sensors, so just after a hold-up a reset can be refused while the list is empty.
 - A beam above `--beams` needn't report before a reset, but once it does, it counts like any other until it's forgotten.
+- A beam whose latest report is `broken` can't be forgotten, by rule 3, and a forgotten beam keeps its number, by rule 4.
 - A forgotten beam counts again from its next newly numbered report. If that skips a number, it trips as `missed_event`, since what it skipped may have been a break.
 - A `forget` works whether the line is running, muted or tripped, and even just after a hold-up. A beam that comes back while resets are refused for one is silent at once.
 - A refused reset or `forget` uses up its number, so the panel has to be pressed again. A reset while the line isn't tripped does nothing else.
