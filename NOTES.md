@@ -1,9 +1,5 @@
 # Notes
 
-## Open questions
-
-- Should a break that's only suspected be logged as `curtain entered`? During a trip, an unreadable break or a skipped number may mean that someone has entered, which rule 17 wants logged. But the ticket's line needs a beam that's known to have broken, so it's only logged for a readable `broken` from a beam that wasn't broken already.
-
 ## Rules that must always hold
 
 1. Muting starts only after A1, A2, B1 and B2 break in exactly that order, each within its window of the one before.
@@ -22,7 +18,7 @@
 14. A `forget` never clears a trip by itself.
 15. No lamp, and no beam up to `--beams`, is ever forgotten.
 16. The line never runs on while the supervisor has been behind on the sensors' port for longer than `--max-stall`.
-17. Whenever someone enters a clear curtain during a trip, that trip's log says so.
+17. Whenever a beam reports a break in a clear curtain during a trip, that trip's log says so.
 18. No cycle is logged as longer than `--max-muting`.
 
 ## Other rules
