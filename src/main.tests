@@ -1,6 +1,8 @@
 // These tests run the real main on a simulated network and clock.
-import time
 import ./protocol
+import ./scenes/helpers/devices { Device, FakeSensor, Plant, lamps }
+import ./scenes/helpers/log { first_gap, log_times, logged }
+import ./scenes/helpers/sockets { FaultyUdp, SlowUdp, flood, slow_poll }
 import server/scenarios {
   Checkpoint, checkpoint, kill, main_host, move_clock, run_command, send_sigterm, start,
   udp_connect_to, wait, write_bytes,
@@ -193,14 +195,6 @@ test "a shutdown is prompt and clean" {
   })
 }
 
-// Returns the log's lines without their times and levels, as in `tripped cause:startup`.
-fn logged(since: Checkpoint) -> List<Text> {
-  since.log_lines().map(line => {
-    (_, rest) = line.cut_text(`"msg":`)
-    (rest else panic("not a log record: {line}")).replace(`"`, "").replace(",", " ").trim_chars("}")
-  })
-}
-
 test "the log has each trip, with its cause and its sensor" {
   (reports, expected) = each(
     ("beam2 2 broken,beam1 2 broken", "cause:beam_broken sensor:beam2"),
@@ -217,16 +211,6 @@ test "the log has each trip, with its cause and its sensor" {
     wait(5s)
     expect logged(since) == ["tripped {expected}"]
   })
-}
-
-fn log_times(since: Checkpoint) -> List<Moment> {
-  since.log_lines().filter_map(line => time.parse(try line.split('"').get(3)))
-}
-
-// The time from the log's first line to its second, by their timestamps.
-fn first_gap(since: Checkpoint) -> Duration {
-  times = log_times(since)
-  times[1] - times[0]
 }
 
 test "the log has each muting cycle, with how long it lasted" {
@@ -358,31 +342,6 @@ test "a warning of an unreadable datagram doesn't hide a refused reset" {
   })
 }
 
-// The simulated network's sockets never fail, so this makes them. A datagram that names one of
-// `receive`'s other results arrives as that result.
-data FaultyUdp {}
-
-FaultyUdp is Udp {
-  forward listen, connect, connect_public, close
-  forward write, write_all, send, send_public, reply, reply_all
-
-  // This leaves every datagram to `receive`.
-  fn receive_now(self, _socket: net.Socket, edit _into: List<u8>, _max: Int) -> Udp.receive_now {
-    :empty
-  }
-
-  fn receive(self, socket: net.Socket, edit into: List<u8>, max_bytes: Int) -> Udp.receive {
-    received = Udp.receive(socket, edit into, max_bytes)
-    match into.utf8_lossy() {
-      "refused" => :refused
-      "timed_out" => :timed_out
-      "closed" => :closed
-      "malformed" => :malformed
-      else => received
-    }
-  }
-}
-
 fn main_on_faulty_udp() -> u8 {
   with Udp = FaultyUdp {} { main() }
 }
@@ -418,23 +377,6 @@ test "a listener goes on after a receive that's refused or times out" {
   })
 }
 
-// A client that takes no time of its own, unlike `send`, and can leave replies for later.
-type Device { socket: net.Socket }
-
-fn Device.new(port: net.Port) -> Device {
-  :ok(socket) = Udp.connect("127.0.0.1", port) else panic("couldn't open a socket")
-  Device { socket }
-}
-
-fn Device.post(self, datagram: Str) { expect Udp.write(@socket, datagram) == :sent }
-
-// Returns the next reply, which is empty if none comes.
-fn Device.reply(self) -> Text {
-  var reply = List<u8>()
-  _ = tasks.limit_waits(1s, () => Udp.receive(@socket, edit reply, 512))
-  reply.utf8_lossy().trim()
-}
-
 // Freezes the server for `time`, as SIGSTOP does, and returns as it goes on.
 fn hold_up(time: Duration, meanwhile: fn()) {
   end = Clock.monotonic() + time
@@ -442,8 +384,6 @@ fn hold_up(time: Duration, meanwhile: fn()) {
   meanwhile()
   wait(end - Clock.monotonic())
 }
-
-const lamps = ["A1", "A2", "B1", "B2"]
 
 test "breaks that waited through a hold-up don't start muting" {
   with_server(() => {
@@ -518,32 +458,6 @@ test "a hold-up ends a muting cycle, and is the cause even if it outlasts the ma
       "tripped cause:stalled",
     ]
   })
-}
-
-// The reply to a poll with this number can't be sent, so its listener spends a millisecond on it.
-const slow_poll = "status 999"
-
-data SlowUdp {}
-
-SlowUdp is Udp {
-  forward listen, connect, connect_public, close
-  forward write, write_all, send, send_public, receive, reply_all
-
-  // A real socket also says that it's empty after dropping datagrams, if there are many in a row.
-  fn receive_now(self, socket: net.Socket, edit into: List<u8>, max_bytes: Int) -> Udp.receive_now {
-    received = Udp.receive_now(socket, edit into, 65_535)
-    if into.size <= max_bytes { return received }
-
-    into.clear()
-    :empty
-  }
-
-  fn reply(self, socket: net.Socket, to: net.Peer, bytes: [u8]) -> Udp.reply {
-    if not bytes.starts_with(slow_poll) { return Udp.reply(socket, to, bytes) }
-
-    _ = tasks.sleep(forever)
-    :timed_out
-  }
 }
 
 fn main_on_slow_udp() -> u8 {
@@ -662,20 +576,6 @@ test "--max-gap sets the longest gap" {
     wait(gap)
     expect send("sensors", "beam2 2 broken") == "beam2 2 ok {state}"
   })
-}
-
-// Sends each of the datagrams once the last has been answered, and expects this of every reply.
-fn Device.expect_replies(self, datagrams: Str, outcome: Str) {
-  for datagram in datagrams.split_text(", ") {
-    @post(datagram)
-    expect @reply() == "{datagram.words().list()[..2].join(" ")} {outcome}"
-  }
-}
-
-fn Device.enter(self, number: Int) {
-  for lamp in lamps {
-    @expect_replies("{lamp} {number} broken", if lamp == "B2" { "ok muted" } else { "ok guarding" })
-  }
 }
 
 const readme_flags = """
@@ -857,50 +757,6 @@ test "a heartbeat that waited is no sign of life, however long the queue before 
     sensors.expect_replies("beam2 3 clear", "ok tripped stalled")
     panel.expect_replies("reset 3", "ok guarding")
   })
-}
-
-// A sensor that sends heartbeats, unless it's dead or stuck on a number.
-type Health = beating | dead | stuck
-type FakeSensor { number: Int = 0, level: Text = "clear", health: Health = :beating }
-
-// README.md's six sensors. Their replies are dropped, unless they're stuck.
-type Plant { device: Device, sensors: Map<Text, FakeSensor> = Map(), ticks: Int = 0 }
-
-// The sensor reports this level under its next number, and its health is this from then on.
-fn Plant.set(edit self, labels: Str, level: Str, health: Health = :beating) {
-  for label in labels.words() {
-    number = (@sensors.get(label)?.number else 0) + 1
-    @sensors[label] = FakeSensor { number, level, health }
-    @device.post("{label} {number} {level}")
-  }
-}
-
-// Time passes in ticks of 100 ms, with a heartbeat at every other one.
-fn Plant.run(edit self, time: Duration) {
-  for _ in 0..time / 100ms {
-    wait(100ms)
-    @ticks += 1
-    if @ticks % 2 == 1 { continue }
-
-    for label, sensor in copy @sensors {
-      match sensor.health {
-        :beating => @set(label, sensor.level)
-        :stuck => Device(8090).expect_ignored("{label} {sensor.number} broken")
-        :dead => {}
-      }
-    }
-  }
-}
-
-fn Device.expect_ignored(self, datagram: Str) {
-  @post(datagram)
-  expect @reply().words().get(2) == "ignored"
-}
-
-// The sensors go on beating while the device waits.
-fn Plant.expect_no_reply(edit self, device: Device, datagram: Str) {
-  device.post(datagram)
-  expect tasks.all(() => @run(1s), () => device.reply()).1 == ""
 }
 
 test "a slow pallet, faulty sensors, floods and unseen people, in turn on README.md's settings" {
@@ -1106,11 +962,6 @@ fn send_unreadable_breaks(edit plant: Plant, sensors: Device, panel: Device) {
   panel.expect_replies("reset 21", "ok guarding")
 }
 
-fn Plant.break_and_clear(edit self, labels: Str) {
-  @set(labels, "broken")
-  @set(labels, "clear")
-}
-
 fn enter_during_trips(edit plant: Plant, sensors: Device, panel: Device) {
   var since = checkpoint()
   for labels in ["B1", "beam1 beam2", "beam1"] { plant.break_and_clear(labels) }
@@ -1170,16 +1021,6 @@ test "a broken beam's `forget` is refused, and doesn't hide a refused reset from
     panel.expect_replies("forget 2 beam9, reset 3", "refused tripped beam_broken")
     expect logged(since) == ["reset refused sensor:beam9"]
   })
-}
-
-// Sends slow polls a little faster than they can be answered.
-fn flood(port: net.Port, time: Duration) {
-  device = Device(port)
-  for _ in 0..time / 10ms {
-    for _ in 0..11 { device.post(slow_poll) }
-
-    wait(10ms)
-  }
 }
 
 test "a flood on the sensors' port trips the line while it lasts" {
@@ -1379,12 +1220,6 @@ test "each trip's log has its first entry into a clear curtain, and then one a s
       expect logged(since).filter(line => line.starts_with("curtain entered")) == expected
     }
   })
-}
-
-// The sensors' port answers in order, so this returns once all that was sent before is handled.
-fn Device.await_earlier_reports(self) {
-  @post("status 0")
-  expect @reply().starts_with("status 0 ok")
 }
 
 test "a pallet that backs out isn't logged as passed" {
