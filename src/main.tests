@@ -1,6 +1,7 @@
 // These tests run the real main on a simulated network and clock.
 import ./protocol
 import ./scenes/helpers/devices { Device, FakeSensor, Plant, lamps }
+import ./scenes/helpers/harness { flags, hold_up, readme_flags, restart_with }
 import ./scenes/helpers/log { first_gap, log_times, logged }
 import ./scenes/helpers/sockets { FaultyUdp, SlowUdp, flood, slow_poll }
 import server/scenarios {
@@ -9,11 +10,6 @@ import server/scenarios {
 }
 
 with scenarios
-
-const flags = """
-  --sensors 127.0.0.1:8090 --panel 127.0.0.1:8091 --beams 2
-  --a2-window 1s --b1-window 2s --b2-window 3s --max-muting 10s
-  """
 
 fn with_server(scenario: fn()) {
   scenarios.run(main, settings: flags.words().list(), () => {
@@ -66,44 +62,6 @@ fn mute() {
   }
 
   expect send("sensors", "B2 2 broken") == "B2 2 ok muted"
-}
-
-test "a pallet passes without stopping the line" {
-  with_server(() => {
-    start_line()
-    mute()
-    expect send("sensors", "beam1 2 broken") == "beam1 2 ok muted"
-    for label in ["A1", "A2", "beam1", "B1"] {
-      expect send("sensors", "{label} 3 clear") == "{label} 3 ok muted"
-    }
-
-    expect send("sensors", "B2 3 clear") == "B2 3 ok guarding"
-  })
-}
-
-test "each window has its own setting" {
-  (labels, window) = each(("A1", 1s), ("A1 A2", 2s), ("A1 A2 B1", 3s))
-  with_server(() => {
-    start_line()
-    for label in labels.words() { _ = send("sensors", "{label} 2 broken") }
-
-    wait(window - 500ms)
-    expect send("sensors", "status 1") == "status 1 ok guarding"
-    wait(500ms)
-    expect send("sensors", "status 2") == "status 2 ok tripped window_expired"
-  })
-}
-
-test "a stuck pallet trips the line at the maximum time, even if the date is set back" {
-  with_server(() => {
-    start_line()
-    mute()
-    move_clock(-1h)
-    wait(9.5s)
-    expect send("sensors", "status 1") == "status 1 ok muted"
-    wait(500ms)
-    expect send("sensors", "status 2") == "status 2 ok tripped muting_timeout"
-  })
 }
 
 test "a setting that's missing or out of range stops the start" {
@@ -210,54 +168,6 @@ test "the log has each trip, with its cause and its sensor" {
 
     wait(5s)
     expect logged(since) == ["tripped {expected}"]
-  })
-}
-
-test "the log has each muting cycle, with how long it lasted" {
-  with_server(() => {
-    start_line()
-    since = checkpoint()
-    mute()
-    wait(4s)
-    for label in ["A1", "A2", "B1", "B2"] { _ = send("sensors", "{label} 3 clear") }
-
-    expect logged(since)
-      == ["muting started", "muting ended result:passed duration_ms:{first_gap(since).ms()}"]
-  })
-}
-
-test "a muting cycle that ends in a trip isn't logged as passed" {
-  (reports, expected) = each(
-    ("beam2 2 broken,A1 3 clear,A2 3 clear,B1 3 clear,B2 3 clear", "beam_broken sensor:beam2"),
-    ("A1 3 clear,A1 4 broken", "out_of_order sensor:A1"),
-    ("B2 4 broken", "missed_event sensor:B2"),
-  )
-  with_server(() => {
-    start_line()
-    since = checkpoint()
-    mute()
-    for report in reports.split(',') { _ = send("sensors", report) }
-
-    expect logged(since) == [
-      "muting started",
-      "muting ended result:tripped duration_ms:{first_gap(since).ms()}",
-      "tripped cause:{expected}",
-    ]
-  })
-}
-
-test "muting ends at its maximum time even if no datagram arrives" {
-  with_server(() => {
-    start_line()
-    since = checkpoint()
-    mute()
-    wait(1m)
-    expect first_gap(since) == 10s
-    expect logged(since) == [
-      "muting started",
-      "muting ended result:tripped duration_ms:10000",
-      "tripped cause:muting_timeout",
-    ]
   })
 }
 
@@ -375,14 +285,6 @@ test "a listener goes on after a receive that's refused or times out" {
     expect send("sensors", "beam1 2 broken") == "beam1 2 ok tripped beam_broken"
     expect send("panel", "reset 2") == "reset 2 refused tripped beam_broken"
   })
-}
-
-// Freezes the server for `time`, as SIGSTOP does, and returns as it goes on.
-fn hold_up(time: Duration, meanwhile: fn()) {
-  end = Clock.monotonic() + time
-  main_host().pause(time)
-  meanwhile()
-  wait(end - Clock.monotonic())
 }
 
 test "breaks that waited through a hold-up don't start muting" {
@@ -578,11 +480,6 @@ test "--max-gap sets the longest gap" {
   })
 }
 
-const readme_flags = """
-  --sensors 127.0.0.1:8090 --panel 127.0.0.1:8091 --beams 2
-  --a2-window 500ms --b1-window 2s --b2-window 500ms --max-muting 10s
-  """
-
 test "loads with gaps, a follower and hold-ups, one after another on README.md's settings" {
   with_server(() => {
     kill()
@@ -597,7 +494,7 @@ test "loads with gaps, a follower and hold-ups, one after another on README.md's
 
     // A load with gaps.
     var since = checkpoint()
-    sensors.enter(2)
+    sensors.mute(2)
     for (pause, number) in [(600ms, 2), (200ms, 4), (200ms, 6)] {
       wait(pause)
       sensors.expect_replies("beam1 {number} broken, beam1 {number + 1} clear", "ok muted")
@@ -611,7 +508,7 @@ test "loads with gaps, a follower and hold-ups, one after another on README.md's
 
     // One beam stays broken.
     since = checkpoint()
-    sensors.enter(4)
+    sensors.mute(4)
     sensors.expect_replies("beam1 8 broken, beam2 2 broken, beam1 9 clear", "ok muted")
     wait(600ms)
     sensors.expect_replies("beam1 10 broken", "ok muted")
@@ -712,11 +609,6 @@ test "`sensors` counts those past the tenth" {
       == "sensors 1 ok tripped startup A1:unheard A2:unheard B1:unheard B2:unheard beam1:unheard"
         + " beam2:unheard beam3:unheard beam4:unheard beam5:unheard beam6:unheard more:14"
   })
-}
-
-fn restart_with(options: Str) {
-  kill()
-  start(options.words().map(word => "{word}"))
 }
 
 test "the log has --max-silence, the trip for silence though nothing arrives, and the refusal" {
@@ -1050,7 +942,7 @@ test "the line trips for being behind on the sensors' port, and resets once it h
 ) {
   limit = 16ms
   with_slow_server((sensors, panel) => {
-    if is_muted { sensors.enter(2) }
+    if is_muted { sensors.mute(2) }
     for burst in bursts {
       wait(1ms * burst.quiet_ms)
       since = checkpoint()
@@ -1219,54 +1111,5 @@ test "each trip's log has its first entry into a clear curtain, and then one a s
       sensors.await_earlier_reports()
       expect logged(since).filter(line => line.starts_with("curtain entered")) == expected
     }
-  })
-}
-
-test "a pallet that backs out isn't logged as passed" {
-  with_server(() => {
-    start_line()
-    sensors = Device(8090)
-    since = checkpoint()
-    sensors.enter(2)
-    sensors.expect_replies("B2 3 clear, B1 3 clear, A2 3 clear", "ok muted")
-    sensors.expect_replies("A1 3 clear", "ok guarding")
-    expect logged(since) == ["muting started", "muting ended result:backed_out duration_ms:0"]
-  })
-}
-
-test "in all 24 orders of clearing, the last lamp says which way the pallet left" {
-  var left = copy lamps[..], order = List<Text>()
-  while not left.is_empty() { order.push(left.remove(each(0..left.size))) }
-
-  result = if order[3].starts_with("A") { "backed_out" } else { "passed" }
-  with_server(() => {
-    start_line()
-    var plant = Plant { device: Device(8090) }
-    for lamp in lamps { plant.sensors[lamp] = FakeSensor { number: 1 } }
-
-    // The cycle before has no bearing, and nor do the heartbeats of lamps that have cleared.
-    since = checkpoint()
-    plant.set("A1 A2 B1 B2", "broken")
-    plant.set("B2 B1 A2 A1", "clear")
-    plant.set("A1 A2 B1 B2", "broken")
-    for count in 1..=4 { plant.set(order[..count].join(" "), "clear") }
-
-    Device(8090).expect_replies("status 1", "ok guarding")
-    expect logged(since)[2..] == ["muting started", "muting ended result:{result} duration_ms:0"]
-  })
-}
-
-test "a cycle whose end is noticed late is logged with the maximum as its length" {
-  (before, pause, cause) = each((0s, 2s, "stalled"), (990ms, 11ms, "muting_timeout"))
-  with_server(() => {
-    restart_with(readme_flags.replace("--max-muting 10s", "--max-muting 1s"))
-    start_line()
-    since = checkpoint()
-    Device(8090).enter(2)
-    wait(before)
-    hold_up(pause, () => {})
-    wait(10ms)
-    expect logged(since)
-      == ["muting started", "muting ended result:tripped duration_ms:1000", "tripped cause:{cause}"]
   })
 }

@@ -3,9 +3,11 @@ import net
 import tasks
 import server/scenarios { wait }
 
+pub const sensor_port: net.Port = 8090
+pub const panel_port: net.Port = 8091
 pub const lamps = ["A1", "A2", "B1", "B2"]
 
-// A client that takes no time of its own, unlike `send`, and can leave replies for later.
+// A client that takes no time of its own, and can leave replies for later.
 pub type Device { socket: net.Socket }
 
 pub fn Device.new(port: net.Port) -> Device {
@@ -13,7 +15,7 @@ pub fn Device.new(port: net.Port) -> Device {
   Device { socket }
 }
 
-pub fn Device.post(self, datagram: Str) { expect Udp.write(@socket, datagram) == :sent }
+pub fn Device.post(self, datagram: [u8]) { expect Udp.write(@socket, datagram) == :sent }
 
 // Returns the next reply, which is empty if none comes.
 pub fn Device.reply(self) -> Text {
@@ -22,30 +24,40 @@ pub fn Device.reply(self) -> Text {
   reply.utf8_lossy().trim()
 }
 
-// Sends each of the datagrams once the last has been answered, and expects this of every reply.
+pub fn Device.ask(self, datagram: [u8]) -> Text {
+  @post(datagram)
+  @reply()
+}
+
+// Sends each of the datagrams once the last has been answered, whatever the answer is.
+pub fn Device.send_each(self, datagrams: Str) {
+  for datagram in datagrams.split_text(", ") { _ = @ask(datagram) }
+}
+
+// The same, but each reply has to be its datagram's first two words and then `outcome`.
 pub fn Device.expect_replies(self, datagrams: Str, outcome: Str) {
   for datagram in datagrams.split_text(", ") {
-    @post(datagram)
-    expect @reply() == "{datagram.words().list()[..2].join(" ")} {outcome}"
+    expect @ask(datagram) == "{datagram.words().list()[..2].join(" ")} {outcome}"
   }
 }
 
 pub fn Device.expect_ignored(self, datagram: Str) {
-  @post(datagram)
-  expect @reply().words().get(2) == "ignored"
+  expect @ask(datagram).words().get(2) == "ignored"
+}
+
+// Each of the sensors reports that level under that number, and is answered with `outcome`.
+pub fn Device.report_each(self, labels: Str, number: Int, level: Str, outcome: Str) {
+  for label in labels.words() { @expect_replies("{label} {number} {level}", outcome) }
+}
+
+// The lamps break in order, each under that number.
+pub fn Device.mute(self, number: Int) {
+  @report_each("A1 A2 B1", number, "broken", "ok guarding")
+  @report_each("B2", number, "broken", "ok muted")
 }
 
 // The sensors' port answers in order, so this returns once all that was sent before is handled.
-pub fn Device.await_earlier_reports(self) {
-  @post("status 0")
-  expect @reply().starts_with("status 0 ok")
-}
-
-pub fn Device.enter(self, number: Int) {
-  for lamp in lamps {
-    @expect_replies("{lamp} {number} broken", if lamp == "B2" { "ok muted" } else { "ok guarding" })
-  }
-}
+pub fn Device.await_earlier_reports(self) { expect @ask("status 0").starts_with("status 0 ok") }
 
 // A sensor that sends heartbeats, unless it's dead or stuck on a number.
 pub type Health = beating | dead | stuck
@@ -78,7 +90,7 @@ pub fn Plant.run(edit self, time: Duration) {
     for label, sensor in copy @sensors {
       match sensor.health {
         :beating => @set(label, sensor.level)
-        :stuck => Device(8090).expect_ignored("{label} {sensor.number} broken")
+        :stuck => Device(sensor_port).expect_ignored("{label} {sensor.number} broken")
         :dead => {}
       }
     }
