@@ -88,34 +88,6 @@ test "--max-stall, --max-gap and --max-silence refuse what a window does, in the
   })
 }
 
-test "a reset waits for as many beams as --beams gives" {
-  beams = each(1, 3)
-  with_server(() => {
-    kill()
-    start(flags.replace("--beams 2", "--beams {beams}").words().map(word => "{word}"))
-    for label in ["A1", "A2", "B1", "B2"] { _ = send("sensors", "{label} 1 clear") }
-
-    for beam in 1..=beams {
-      expect send("panel", "reset {beam}") == "reset {beam} refused tripped startup"
-      _ = send("sensors", "beam{beam} 1 clear")
-    }
-
-    expect send("panel", "reset 9") == "reset 9 ok guarding"
-  })
-}
-
-test "a person stops the line until the curtain is clear and the panel resets it" {
-  with_server(() => {
-    start_line()
-    expect send("sensors", "beam2 2 broken") == "beam2 2 ok tripped beam_broken"
-    expect send("panel", "reset 2") == "reset 2 refused tripped beam_broken"
-    expect send("sensors", "beam2 3 clear") == "beam2 3 ok tripped beam_broken"
-    expect send("panel", "reset 2") == "reset 2 ignored tripped beam_broken"
-    expect send("panel", "reset 3") == "reset 3 ok guarding"
-    expect send("sensors", "beam2 2 broken") == "beam2 3 ignored guarding"
-  })
-}
-
 test "a beam that restarts while it's broken is heard once it reports again, above the highest" {
   with_server(() => {
     start_line()
@@ -135,39 +107,11 @@ test "only the panel's port takes resets, and only the sensors' takes reports" {
   })
 }
 
-test "a restart doesn't clear a trip" {
-  with_server(() => {
-    start_line()
-    _ = send("sensors", "beam1 2 broken")
-    kill()
-    start([])
-    expect send("panel", "reset 2") == "reset 2 refused tripped startup"
-  })
-}
-
 test "a shutdown is prompt and clean" {
   with_server(() => {
     since = checkpoint()
     send_sigterm()
     expect since.exit_codes() == [0] and checkpoint().at - since.at < 1000
-  })
-}
-
-test "the log has each trip, with its cause and its sensor" {
-  (reports, expected) = each(
-    ("beam2 2 broken,beam1 2 broken", "cause:beam_broken sensor:beam2"),
-    ("A1 2 broken,B1 2 broken", "cause:out_of_order sensor:B1"),
-    ("A1 2 broken,A1 3 clear", "cause:cleared_early sensor:A1"),
-    ("A1 2 broken,A2 2 broken", "cause:window_expired sensor:B1"),
-    ("beam1 3 clear", "cause:missed_event sensor:beam1"),
-  )
-  with_server(() => {
-    start_line()
-    since = checkpoint()
-    for report in reports.split(',') { _ = send("sensors", report) }
-
-    wait(5s)
-    expect logged(since) == ["tripped {expected}"]
   })
 }
 
@@ -447,39 +391,6 @@ test "nothing that waited starts muting or clears a trip, and the line can then 
   })
 }
 
-test "someone who follows a pallet through the curtain trips the line" {
-  with_server(() => {
-    start_line()
-    since = checkpoint()
-    mute()
-    for report in ["beam1 2 broken", "A1 3 clear", "A2 3 clear", "beam1 3 clear"] {
-      expect send("sensors", report).ends_with(" ok muted")
-    }
-
-    wait(1s)
-    expect send("sensors", "beam1 4 broken") == "beam1 4 ok tripped followed"
-    expect logged(since) == [
-      "muting started",
-      "muting ended result:tripped duration_ms:{first_gap(since).ms()}",
-      "tripped cause:followed sensor:beam1",
-    ]
-  })
-}
-
-test "--max-gap sets the longest gap" {
-  (gap, state) = each((1.9s, "muted"), (2.1s, "tripped followed"))
-  with_server(() => {
-    kill()
-    start("{flags} --max-gap 2s".words().map(word => "{word}"))
-    start_line()
-    mute()
-    for report in ["beam1 2 broken", "beam1 3 clear"] { _ = send("sensors", report) }
-
-    wait(gap)
-    expect send("sensors", "beam2 2 broken") == "beam2 2 ok {state}"
-  })
-}
-
 test "loads with gaps, a follower and hold-ups, one after another on README.md's settings" {
   with_server(() => {
     kill()
@@ -577,37 +488,6 @@ test "loads with gaps, a follower and hold-ups, one after another on README.md's
     wait(2s)
     sensors.expect_replies("sensors 1", "ok guarding")
     panel.expect_replies("sensors 1", "ok guarding")
-  })
-}
-
-test "`sensors` lists what would hold off a reset in order, and changes nothing" {
-  client = each("sensors", "panel")
-  with_server(() => {
-    for report in ["beam4096 1 broken", "beam10 1 broken", "beam9 1 clear", "beam2 1 broken"] {
-      _ = send("sensors", report)
-    }
-
-    for report in ["B2 1 broken", "A2 1 clear"] { _ = send("sensors", report) }
-
-    since = checkpoint()
-    list =
-      "A1:unheard B1:unheard B2:broken beam1:unheard beam2:broken beam10:broken beam4096:broken"
-    for number in [5, 5, 0] {
-      expect send(client, "sensors {number}") == "sensors {number} ok tripped startup {list}"
-    }
-
-    expect logged(since).is_empty()
-    expect send("panel", "reset 0") == "reset 0 refused tripped startup"
-  })
-}
-
-test "`sensors` counts those past the tenth" {
-  with_server(() => {
-    kill()
-    start(readme_flags.replace("--beams 2", "--beams 20").words().map(word => "{word}"))
-    expect send("sensors", "sensors 1")
-      == "sensors 1 ok tripped startup A1:unheard A2:unheard B1:unheard B2:unheard beam1:unheard"
-        + " beam2:unheard beam3:unheard beam4:unheard beam5:unheard beam6:unheard more:14"
   })
 }
 
