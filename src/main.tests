@@ -231,81 +231,6 @@ test "a listener goes on after a receive that's refused or times out" {
   })
 }
 
-test "breaks that waited through a hold-up don't start muting" {
-  with_server(() => {
-    start_line()
-    sensors = Device(8090)
-    since = checkpoint()
-    hold_up(20s, () => {
-      for lamp in lamps {
-        sensors.post("{lamp} 2 broken")
-        wait(4s)
-      }
-    })
-
-    expect lamps.map(_ => sensors.reply()) == lamps.map(lamp => "{lamp} 2 ok tripped stalled")
-    expect logged(since) == ["tripped cause:stalled"]
-  })
-}
-
-test "a reset that waited through a hold-up doesn't clear a trip" {
-  with_server(() => {
-    start_line()
-    _ = send("sensors", "beam1 2 broken")
-    (sensors, panel) = (Device(8090), Device(8091))
-    since = checkpoint()
-    hold_up(1s, () => {
-      for number in 2..=3 { panel.post("reset {number}") }
-
-      sensors.post("beam1 3 clear")
-    })
-
-    for number in 2..=3 {
-      expect panel.reply() == "reset {number} refused tripped beam_broken"
-    }
-
-    expect logged(since) == ["reset refused reason:stalled"]
-  })
-}
-
-test "a hold-up past --max-stall trips a quiet line, and one of under half never does" {
-  (option, limit) = each(("", 200ms), ("--max-stall 2s", 2s))
-  eighths = each(0..8)  // It may begin at any point in the supervisor's sleep.
-  with_server(() => {
-    kill()
-    start("{flags} {option}".words().map(word => "{word}"))
-    start_line()
-    since = checkpoint()
-    wait(limit * 5)
-    for _ in 0..3 {
-      wait(limit + limit * eighths / 8)
-      hold_up(limit / 2 - 1ms, () => {})
-    }
-
-    wait(limit + limit * eighths / 8)
-    expect logged(since).is_empty()
-
-    hold_up(limit + 1ms, () => {})
-    wait(limit / 4)
-    expect logged(since) == ["tripped cause:stalled"]
-  })
-}
-
-test "a hold-up ends a muting cycle, and is the cause even if it outlasts the maximum" {
-  with_server(() => {
-    start_line()
-    since = checkpoint()
-    mute()
-    hold_up(each(1s, 20s), () => {})
-    expect send("sensors", "status 1") == "status 1 ok tripped stalled"
-    expect logged(since) == [
-      "muting started",
-      "muting ended result:tripped duration_ms:{min(first_gap(since), 10s).ms()}",
-      "tripped cause:stalled",
-    ]
-  })
-}
-
 fn main_on_slow_udp() -> u8 {
   with Udp = SlowUdp {} { main() }
 }
@@ -318,176 +243,6 @@ fn with_slow_server(options: Str = "", scenario: fn(Device, Device)) {
     udp_connect_to("panel", 8091)
     start_line()
     scenario(Device(8090), Device(8091))
-  })
-}
-
-test "a reset that waited is refused, however long the queue before it takes" {
-  with_slow_server((_, panel) => {
-    hold_up(1s, () => {
-      for _ in 0..40 { panel.post(slow_poll) }
-
-      panel.post("reset 2")
-    })
-
-    expect panel.reply() == "reset 2 refused tripped stalled"
-    expect send("panel", "reset 3") == "reset 3 ok guarding"
-  })
-}
-
-test "a later reset doesn't let breaks that are still waiting start muting" {
-  with_slow_server((sensors, panel) => {
-    hold_up(1s, () => {
-      for _ in 0..40 { sensors.post(slow_poll) }
-
-      for lamp in lamps { sensors.post("{lamp} 2 broken") }
-    })
-
-    wait(25ms)
-    panel.post("reset 2")
-    expect lamps.map(_ => sensors.reply()) == lamps.map(lamp => "{lamp} 2 ok tripped stalled")
-    expect panel.reply() == "reset 2 refused tripped stalled"
-  })
-}
-
-type Waiting = reset | pallet | polls_at_sensors | polls_at_panel
-type WaitingList = List<Waiting> where it.size <= 6
-
-test "nothing that waited starts muting or clears a trip, and the line can then be reset" (
-  waiting: WaitingList,
-  is_tripped: Bool,
-) {
-  with_slow_server((sensors, panel) => {
-    if is_tripped { _ = send("sensors", "beam1 3 clear") }
-
-    since = checkpoint()
-    hold_up(1s, () => {
-      for index, item in waiting {
-        match item {
-          :reset => panel.post("reset {index + 2}")
-          :pallet => {
-            first = 2 + 2 * waiting[..index].count(earlier => earlier is :pallet)
-            for lamp in lamps { sensors.post("{lamp} {first} broken") }
-            for lamp in lamps { sensors.post("{lamp} {first + 1} clear") }
-          }
-          :polls_at_sensors => for _ in 0..20 { sensors.post(slow_poll) }
-          :polls_at_panel => for _ in 0..20 { panel.post(slow_poll) }
-        }
-      }
-    })
-
-    // Meanwhile someone keeps pressing reset.
-    presser = Device(8091)
-    for number in 100..130 {
-      presser.post("reset {number}")
-      wait(5ms)
-    }
-
-    for item in waiting {
-      if item is :reset { expect panel.reply().contains("refused tripped") }
-    }
-
-    expect not since.was_logged("muting started")
-    expect send("sensors", "status 1") == "status 1 ok guarding"
-  })
-}
-
-test "loads with gaps, a follower and hold-ups, one after another on README.md's settings" {
-  with_server(() => {
-    kill()
-    start(readme_flags.words().map(word => "{word}"))
-    start_line()
-    (sensors, panel) = (Device(8090), Device(8091))
-
-    // A quiet line, and a short hold-up.
-    wait(2s)
-    hold_up(50ms, () => {})
-    sensors.expect_replies("status 1", "ok guarding")
-
-    // A load with gaps.
-    var since = checkpoint()
-    sensors.mute(2)
-    for (pause, number) in [(600ms, 2), (200ms, 4), (200ms, 6)] {
-      wait(pause)
-      sensors.expect_replies("beam1 {number} broken, beam1 {number + 1} clear", "ok muted")
-    }
-
-    wait(600ms)
-    sensors.expect_replies("status 2, A1 3 clear, A2 3 clear, B1 3 clear", "ok muted")
-    sensors.expect_replies("B2 3 clear", "ok guarding")
-    expect logged(since)
-      == ["muting started", "muting ended result:passed duration_ms:{first_gap(since).ms()}"]
-
-    // One beam stays broken.
-    since = checkpoint()
-    sensors.mute(4)
-    sensors.expect_replies("beam1 8 broken, beam2 2 broken, beam1 9 clear", "ok muted")
-    wait(600ms)
-    sensors.expect_replies("beam1 10 broken", "ok muted")
-
-    // A follower, in that same cycle.
-    sensors.expect_replies("A1 5 clear, A2 5 clear, beam1 11 clear, beam2 3 clear", "ok muted")
-    wait(200ms)
-    sensors.expect_replies("beam1 12 clear", "ok muted")
-    wait(200ms)
-    sensors.expect_replies("beam2 4 broken", "ok tripped followed")
-    expect logged(since) == [
-      "muting started",
-      "muting ended result:tripped duration_ms:{first_gap(since).ms()}",
-      "tripped cause:followed sensor:beam2",
-    ]
-    sensors.expect_replies("beam2 5 clear, B1 5 clear, B2 5 clear", "ok tripped followed")
-    panel.expect_replies("reset 2", "ok guarding")
-
-    // The lamps break during a hold-up.
-    since = checkpoint()
-    hold_up(4s, () => {
-      for lamp in lamps {
-        sensors.post("{lamp} 6 broken")
-        wait(1s - 1ms)
-      }
-    })
-
-    for lamp in lamps { expect sensors.reply() == "{lamp} 6 ok tripped stalled" }
-
-    expect logged(since) == ["tripped cause:stalled"]
-    wait(500ms)
-    panel.expect_replies("reset 3", "refused tripped stalled")
-    for lamp in lamps {
-      sensors.expect_replies("{lamp} 7 clear", "ok tripped stalled")
-    }
-
-    panel.expect_replies("reset 4", "ok guarding")
-
-    // Reset is pressed during one.
-    sensors.expect_replies("beam1 13 broken", "ok tripped beam_broken")
-    hold_up(1s, () => {
-      for number in 5..=6 { panel.post("reset {number}") }
-
-      sensors.post("beam1 14 clear")
-    })
-
-    for number in 5..=6 {
-      expect panel.reply() == "reset {number} refused tripped beam_broken"
-    }
-
-    expect sensors.reply() == "beam1 14 ok tripped beam_broken"
-    wait(500ms)
-    panel.expect_replies("reset 6", "ignored tripped beam_broken")
-    panel.expect_replies("reset 7", "ok guarding")
-
-    // Nothing is sent during one, or after it.
-    since = checkpoint()
-    hold_up(1s, () => {})
-    wait(10ms)
-    expect logged(since) == ["tripped cause:stalled"]
-
-    // No sensor needs attention, however long they say nothing.
-    wait(500ms)
-    sensors.expect_replies("sensors 1", "ok tripped stalled")
-    panel.expect_replies("reset 8", "ok guarding")
-    wait(2s)
-    sensors.expect_replies("sensors 1", "ok guarding")
-    panel.expect_replies("sensors 1", "ok guarding")
   })
 }
 

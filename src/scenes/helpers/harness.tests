@@ -16,6 +16,9 @@ pub const readme_flags = """
   --a2-window 500ms --b1-window 2s --b2-window 500ms --max-muting 10s
   """
 
+// For slow sockets. Twenty slow polls take longer to read than this --max-stall.
+pub const slow_flags = "{flags} --max-stall 16ms"
+
 pub type Sockets = plain | faulty | slow
 
 fn main_on_faulty_udp() -> u8 {
