@@ -246,46 +246,6 @@ fn with_slow_server(options: Str = "", scenario: fn(Device, Device)) {
   })
 }
 
-test "the log has --max-silence, the trip for silence though nothing arrives, and the refusal" {
-  with_server(() => {
-    since = checkpoint()
-    restart_with("{flags} --max-silence 5s")
-    start_line()
-    wait(1m)
-    expect send("panel", "reset 2") == "reset 2 refused tripped silent"
-    expect logged(since) == [
-      "started a2_window:1s b1_window:2s b2_window:3s max_muting:10s max_stall:200ms max_gap:300ms max_silence:5s beams:2",
-      "tripped cause:startup",
-      "reset",
-      "tripped cause:silent sensor:A1",
-      "reset refused sensor:A1 reason:silent",
-    ]
-  })
-}
-
-test "a heartbeat that waited is no sign of life, however long the queue before it takes" {
-  polls = each(0, 40)
-  with_slow_server("--max-silence 5s", (sensors, panel) => {
-    hold_up(6s, () => {
-      for _ in 0..polls { sensors.post(slow_poll) }
-
-      sensors.post("beam2 2 clear")
-    })
-
-    expect sensors.reply() == "beam2 2 ok tripped stalled"
-    wait(50ms)
-    sensors.expect_replies("A1 2 clear, A2 2 clear, B1 2 clear, B2 2 clear", "ok tripped stalled")
-    sensors.expect_replies("beam1 2 clear", "ok tripped stalled")
-
-    // A copy that it resent meanwhile is no better.
-    sensors.expect_replies("beam2 2 clear", "ignored tripped stalled")
-    panel.expect_replies("sensors 1", "ok tripped stalled beam2:silent")
-    panel.expect_replies("reset 2", "refused tripped stalled")
-    sensors.expect_replies("beam2 3 clear", "ok tripped stalled")
-    panel.expect_replies("reset 3", "ok guarding")
-  })
-}
-
 test "a slow pallet, faulty sensors, floods and unseen people, in turn on README.md's settings" {
   with_slow_server((sensors, panel) => {
     restart_with("{readme_flags} --max-silence 1s")

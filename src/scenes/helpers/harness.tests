@@ -2,7 +2,7 @@
 // subject, and src/main.tests has those of starting and stopping.
 import server/scenarios { kill, main_host, start, wait }
 import /src/main
-import ./devices { Device, panel_port, sensor_port }
+import ./devices { Device, Plant, panel_port, sensor_port }
 import ./sockets { FaultyUdp, SlowUdp }
 
 // Each limit differs from the others, so that none can stand in for another.
@@ -57,6 +57,22 @@ pub fn with_running_line(
 pub fn start_line(sensors: Device, panel: Device) {
   sensors.report_each("A1 A2 B1 B2 beam1 beam2", 1, "clear", "ok tripped startup")
   panel.expect_replies("reset 1", "ok guarding")
+}
+
+// The scene begins with the line guarding on README.md's settings and `--max-silence 1s`, and with
+// every sensor clear and beating. Those include any `spares`. The panel has used the number 1.
+pub fn with_beating_line(
+  spares: Str = "",
+  sockets: Sockets = :plain,
+  scene: fn(edit Plant, Device, Device),
+) {
+  with_server("{readme_flags} --max-silence 1s", sockets, (sensors, panel) => {
+    var plant = Plant { device: Device(sensor_port) }
+    plant.set("A1 A2 B1 B2 beam1 beam2 {spares}", "clear")
+    plant.run(100ms)
+    panel.expect_replies("reset 1", "ok guarding")
+    scene(edit plant, sensors, panel)
+  })
 }
 
 pub fn restart_with(options: Str) {
