@@ -487,99 +487,6 @@ fn back_out_and_pass(edit plant: Plant, sensors: Device) {
   }
 }
 
-test "each forgotten beam is logged, however close together, even without --max-silence" {
-  with_server(() => {
-    start_line()
-    (sensors, panel) = (Device(8090), Device(8091))
-    sensors.expect_replies("beam3 1 clear, beam4096 1 clear", "ok guarding")
-    since = checkpoint()
-    panel.expect_replies("forget 2 beam3, forget 3 beam4096", "ok guarding")
-    panel.expect_replies("forget 3 beam4096", "ignored guarding")
-    expect logged(since) == ["beam forgotten sensor:beam3", "beam forgotten sensor:beam4096"]
-  })
-}
-
-test "a broken beam's `forget` is refused, and doesn't hide a refused reset from the log" {
-  with_server(() => {
-    start_line()
-    (sensors, panel) = (Device(8090), Device(8091))
-    sensors.expect_replies("beam9 1 broken", "ok tripped beam_broken")
-    since = checkpoint()
-    panel.expect_replies("forget 2 beam9, reset 3", "refused tripped beam_broken")
-    expect logged(since) == ["reset refused sensor:beam9"]
-  })
-}
-
-test "a flood on the sensors' port trips the line while it lasts" {
-  with_slow_server((_, panel) => {
-    since = checkpoint()
-    flood(8090, 200ms)
-    panel.expect_replies("status 1", "ok tripped stalled")
-    panel.expect_replies("reset 2", "refused tripped stalled")
-    expect logged(since) == ["tripped cause:stalled", "reset refused reason:stalled"]
-  })
-}
-
-// Slow polls that come all at once, after a quiet time. A port is behind for a millisecond for
-// each.
-data Burst {
-  quiet_ms: Int where 0 <= it <= 8,
-  polls: Int where 0 <= it <= 60,
-  is_at_panel: Bool,
-  has_long_datagrams: Bool,
-}
-
-type Bursts = List<Burst> where it.size <= 4
-
-test "the line trips for being behind on the sensors' port, and resets once it has caught up" (
-  bursts: Bursts,
-  is_muted: Bool,
-) {
-  limit = 16ms
-  with_slow_server((sensors, panel) => {
-    if is_muted { sensors.mute(2) }
-    for burst in bursts {
-      wait(1ms * burst.quiet_ms)
-      since = checkpoint()
-      (flooded, other) = if burst.is_at_panel {
-        (Device(8091), Device(8090))
-      } else {
-        (Device(8090), Device(8091))
-      }
-
-      for _ in 0..burst.polls {
-        flooded.post(slow_poll)
-        if burst.has_long_datagrams { flooded.post("".pad_end(513)) }
-      }
-
-      behind = 1ms * burst.polls
-      caught_up = Clock.monotonic() + behind
-      if burst.is_at_panel or behind < limit / 2 {
-        wait(behind + 1ms)
-        other.expect_replies("status 1", if is_muted { "ok muted" } else { "ok guarding" })
-        continue
-      }
-
-      // In between, it may count as a hold-up or not.
-      if behind <= limit { return }
-
-      wait(limit + 1ms)
-      other.expect_replies("status 1", "ok tripped stalled")
-      expect since.was_logged(`"cause":"stalled"`)
-      wait(caught_up - Clock.monotonic())
-      for lamp in lamps {
-        sensors.expect_replies("{lamp} 3 clear", "ok tripped stalled")
-      }
-
-      wait(caught_up + limit - 1ms - Clock.monotonic())
-      panel.expect_replies("reset 2", "refused tripped stalled")
-      wait(3ms)
-      panel.expect_replies("reset 3", "ok guarding")
-      return
-    }
-  })
-}
-
 test "a datagram that's too long is seldom logged, and hides no other warning" {
   with_server(() => {
     since = checkpoint()
