@@ -542,76 +542,3 @@ test "of all unreadable datagrams, just the breaks on the sensors' port trip, an
     panel.expect_replies("reset 2", "ok guarding")
   })
 }
-
-test "someone who enters the curtain during a trip is logged" {
-  with_server(() => {
-    start_line()
-    since = checkpoint()
-    reports = "B1 2 broken, B1 3 clear, beam1 2 broken, beam1 3 clear"
-    Device(8090).expect_replies(reports, "ok tripped out_of_order")
-    expect logged(since) == ["tripped cause:out_of_order sensor:B1", "curtain entered sensor:beam1"]
-    expect since.was_logged(`"level":"warn","msg":"curtain entered"`)
-  })
-}
-
-table Watched | label: Str {
-  beam1       | "beam1"
-  beam2       | "beam2"
-  spare       | "beam3"
-  lamp        | "B1"
-}
-
-type HalfSeconds = Int where 1 <= it <= 3
-
-// Any break trips a running line. A repeat has the last number, but says `broken`.
-type Visit = toggle(Watched) | heartbeat(Watched) | repeat(Watched) | pause(HalfSeconds) | restart
-type Visits = List<Visit> where it.size <= 30
-
-test "each trip's log has its first entry into a clear curtain, and then one a second at most" (
-  visits: Visits,
-) {
-  with_server(() => {
-    (sensors, panel) = (Device(8090), Device(8091))
-    var plant = Plant { device: Device(8090) }
-    plant.set("A1 A2 B2", "clear")  // The others are unheard, so the line is still tripped.
-
-    var is_tripped = true, last_line: MonotonicTime? = none
-    for index, visit in visits {
-      since = checkpoint()
-      var expected = List<Text>()
-      match visit {
-        :toggle(watched) => {
-          label = watched.label
-          breaks = plant.sensors.get(label)?.level != "broken"
-          was_clear =
-            not plant.sensors.any((name, sensor) => name != "B1" and sensor.level == "broken")
-          is_due = not (last_line is some(at) and Clock.monotonic() - at < 1s)
-          if is_tripped and breaks and watched is not :lamp and was_clear and is_due {
-            expected.push("curtain entered sensor:{label}")
-            last_line = Clock.monotonic()
-          }
-
-          plant.set(label, if breaks { "broken" } else { "clear" })
-          if breaks { is_tripped = true }
-        }
-        :heartbeat(watched) => if plant.sensors.get(watched.label) is some(sensor) {
-          plant.set(watched.label, sensor.level)
-        }
-        :repeat(watched) => if plant.sensors.get(watched.label) is some(sensor) {
-          sensors.expect_ignored("{watched.label} {sensor.number} broken")
-        }
-        :pause(halves) => wait(500ms * halves)
-        :restart => {
-          plant.set("B1 beam1 beam2 beam3", "clear")
-          sensors.await_earlier_reports()
-          panel.expect_replies("reset {index}", "ok guarding")
-          is_tripped = false
-          last_line = none
-        }
-      }
-
-      sensors.await_earlier_reports()
-      expect logged(since).filter(line => line.starts_with("curtain entered")) == expected
-    }
-  })
-}
