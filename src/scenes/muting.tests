@@ -1,7 +1,7 @@
 // Muting cycles: the windows, the maximum, and how each cycle is logged.
 import server/scenarios { checkpoint, move_clock, wait }
 import ./helpers/devices { Device, FakeSensor, Plant, lamps, sensor_port }
-import ./helpers/harness { hold_up, readme_flags, with_running_line }
+import ./helpers/harness { hold_up, readme_flags, with_beating_line, with_running_line }
 import ./helpers/log { first_gap, logged }
 
 with scenarios
@@ -95,6 +95,18 @@ test "a pallet that backs out isn't logged as passed" {
     sensors.report_each("B2 B1 A2", 3, "clear", "ok muted")
     sensors.expect_replies("A1 3 clear", "ok guarding")
     expect logged(since) == ["muting started", "muting ended result:backed_out duration_ms:0"]
+  })
+}
+
+test "a pallet backs out and the next one passes, while the sensors keep beating" {
+  with_beating_line("beam9", (edit plant, sensors, _) => {
+    for (order, result) in [("B2 B1 A2 A1", "backed_out"), ("A1 A2 B2 B1", "passed")] {
+      since = checkpoint()
+      plant.set("A1 A2 B1 B2", "broken")
+      plant.set(order, "clear")
+      sensors.expect_replies("status 1", "ok guarding")
+      expect logged(since) == ["muting started", "muting ended result:{result} duration_ms:0"]
+    }
   })
 }
 
