@@ -1,7 +1,9 @@
 // Starting and stopping: the options, signals and sockets that fail. src/scenes has the tests of
 // each rule.
 import server/scenarios { checkpoint, run_command, send_sigterm, wait }
-import ./scenes/helpers/harness { flags, restart_with, start_line, with_running_line, with_server }
+import ./scenes/helpers/harness {
+  flags, restart_with, start_line, with_beating_line, with_running_line, with_server,
+}
 import ./scenes/helpers/log { logged }
 
 with scenarios
@@ -67,6 +69,19 @@ test "a shutdown ends the muting cycle in the log" {
     send_sigterm()
     expect logged(since)
       == ["muting started", "muting ended result:tripped duration_ms:100", "tripped cause:shutdown"]
+  })
+}
+
+test "a reset during muting isn't logged, and leaves the cycle for the shutdown to end" {
+  with_beating_line("beam9", (edit plant, sensors, panel) => {
+    since = checkpoint()
+    plant.set("A1 A2 B1 B2", "broken")
+    sensors.await_earlier_reports()
+    panel.expect_replies("reset 34", "ok muted")
+    send_sigterm()
+    expect logged(since)
+      == ["muting started", "muting ended result:tripped duration_ms:0", "tripped cause:shutdown"]
+    expect since.exit_codes() == [0]
   })
 }
 

@@ -81,6 +81,19 @@ test "an unreadable break ends a muting cycle" {
   })
 }
 
+test "an unreadable break of 512 bytes trips the line, and one of 513 is only logged" {
+  with_beating_line("beam9", (edit plant, sensors, panel) => {
+    since = checkpoint()
+    plant.expect_no_reply(sensors, "beam0 4 broken".pad_end(513))
+    expect logged(since) == ["datagram too long"]
+    sensors.expect_replies("status 11", "ok guarding")
+
+    plant.expect_no_reply(sensors, "beam0 4 broken".pad_end(512))
+    sensors.expect_replies("status 12", "ok tripped unreadable")
+    panel.expect_replies("reset 28", "ok guarding")
+  })
+}
+
 type Noise = List<u8> where it.size <= 20
 type NearLimit = Int where 511 <= it <= 514
 

@@ -56,6 +56,24 @@ test "the breaks that trip the line are no entry, but the next is, however soon 
   })
 }
 
+test "an unreadable break or a skipped number during a trip is neither an entry nor a new trip" {
+  with_beating_line("beam9", (edit plant, sensors, panel) => {
+    since = checkpoint()
+    plant.skip_number("beam1")
+    plant.expect_reply("beam1", "broken", "ok tripped missed_event")
+    plant.set("beam1", "clear")
+    plant.expect_no_reply(sensors, "beam0 3 broken")
+    plant.skip_number("beam2")
+    plant.set("beam2", "clear")
+    sensors.expect_replies("status 10", "ok tripped missed_event")
+    expect logged(since) == [
+      "tripped cause:missed_event sensor:beam1",
+      "datagram ignored reason:unreadable text:beam0 3 broken",
+    ]
+    panel.expect_replies("reset 27", "ok guarding")
+  })
+}
+
 table Watched | label: Str {
   beam1       | "beam1"
   beam2       | "beam2"

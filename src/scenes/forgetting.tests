@@ -80,6 +80,30 @@ test "a forgotten beam that comes back with a break trips the line, and then cou
   })
 }
 
+test "a beam can be forgotten only once it's clear, and keeps its number" {
+  with_beating_line("beam9", (edit _plant, sensors, panel) => {
+    since = checkpoint()
+    sensors.expect_replies("beam12 5 broken", "ok tripped beam_broken")
+    panel.expect_replies("forget 29 beam12", "refused tripped beam_broken")
+    sensors.expect_replies("beam12 6 clear", "ok tripped beam_broken")
+    panel.expect_replies("forget 30 beam12", "ok tripped beam_broken")
+    panel.expect_replies("reset 31", "ok guarding")
+
+    sensors.expect_replies("beam12 6 broken", "ignored guarding")
+    sensors.expect_replies("beam12 8 clear", "ok tripped missed_event")
+    panel.expect_replies("forget 32 beam12", "ok tripped missed_event")
+    panel.expect_replies("reset 33", "ok guarding")
+    expect logged(since) == [
+      "tripped cause:beam_broken sensor:beam12",
+      "beam forgotten sensor:beam12",
+      "reset",
+      "tripped cause:missed_event sensor:beam12",
+      "beam forgotten sensor:beam12",
+      "reset",
+    ]
+  })
+}
+
 test "each forgotten beam is logged, however close together, even without --max-silence" {
   with_running_line((sensors, panel) => {
     sensors.expect_replies("beam3 1 clear, beam4096 1 clear", "ok guarding")

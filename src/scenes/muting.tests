@@ -26,6 +26,26 @@ test "each window has its own setting" {
   })
 }
 
+test "a pallet that gets no further than A2 trips the line, whether it clears A1 or stays" {
+  with_beating_line("beam9", (edit plant, sensors, panel) => {
+    var since = checkpoint()
+    plant.set("A1 A2", "broken")
+    plant.expect_reply("A1", "clear", "ok tripped cleared_early")
+    expect logged(since) == ["tripped cause:cleared_early sensor:A1"]
+    plant.expect_reply("A2", "clear", "ok tripped cleared_early")
+    panel.expect_replies("reset 24", "ok guarding")
+
+    since = checkpoint()
+    plant.set("A1 A2", "broken")
+    plant.run(2.3s)
+    sensors.expect_replies("status 9", "ok tripped window_expired")
+    expect logged(since) == ["tripped cause:window_expired sensor:B1"]
+    plant.set("A1 A2", "clear")
+    sensors.await_earlier_reports()
+    panel.expect_replies("reset 25", "ok guarding")
+  })
+}
+
 test "a stuck pallet trips the line at the maximum time, even if the date is set back" {
   with_running_line((sensors, _) => {
     sensors.mute(2)
@@ -85,6 +105,22 @@ test "a muting cycle that ends in a trip isn't logged as passed" {
       "muting ended result:tripped duration_ms:100",
       "tripped cause:{expected}",
     ]
+  })
+}
+
+test "a pallet that backs out and leaves a beam broken trips the line, and that's no entry" {
+  with_beating_line("beam9", (edit plant, _, panel) => {
+    since = checkpoint()
+    plant.set("A1 A2 B1 B2 beam2", "broken")
+    plant.set("B2 B1 A2", "clear")
+    plant.expect_reply("A1", "clear", "ok tripped beam_broken")
+    plant.expect_reply("beam2", "clear", "ok tripped beam_broken")
+    expect logged(since) == [
+      "muting started",
+      "muting ended result:tripped duration_ms:0",
+      "tripped cause:beam_broken sensor:beam2",
+    ]
+    panel.expect_replies("reset 26", "ok guarding")
   })
 }
 

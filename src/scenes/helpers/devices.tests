@@ -63,16 +63,31 @@ pub fn Device.await_earlier_reports(self) { expect @ask("status 0").starts_with(
 pub type Health = beating | dead | stuck
 pub data FakeSensor { number: Int = 0, level: Text = "clear", health: Health = :beating }
 
-// README.md's six sensors. Their replies are dropped, unless they're stuck.
+// Sensors that number their own reports. Their replies are dropped, unless they're stuck.
 pub data Plant { device: Device, sensors: Map<Text, FakeSensor> = Map(), ticks: Int = 0 }
 
-// The sensor reports this level under its next number, and its health is this from then on.
+// Returns the sensor's report of this level under its next number. Its health is this from then on.
+fn Plant.next_report(edit self, label: Str, level: Str, health: Health) -> Text {
+  number = (@sensors.get(label)?.number else 0) + 1
+  @sensors[label] = FakeSensor { number, level, health }
+  "{label} {number} {level}"
+}
+
 pub fn Plant.set(edit self, labels: Str, level: Str, health: Health = :beating) {
   for label in labels.words() {
-    number = (@sensors.get(label)?.number else 0) + 1
-    @sensors[label] = FakeSensor { number, level, health }
-    @device.post("{label} {number} {level}")
+    report = @next_report(label, level, health)
+    @device.post(report)
   }
+}
+
+// Like `set` for one sensor, which has to be answered with `outcome`.
+pub fn Plant.expect_reply(edit self, label: Str, level: Str, outcome: Str) {
+  Device(sensor_port).expect_replies(@next_report(label, level, :beating), outcome)
+}
+
+pub fn Plant.skip_number(edit self, label: Str) {
+  edit sensor = @sensors.get(label) else panic("{label} has never reported")
+  sensor.number += 1
 }
 
 pub fn Plant.break_and_clear(edit self, labels: Str) {
