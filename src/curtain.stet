@@ -59,17 +59,17 @@ pub type CycleResult = passed | backed_out | tripped
 // What became of a sensor's report, or of a request from the panel.
 pub type Outcome =
   | accepted
-  | entered(Sensor)                   // It was accepted, and staff must be told of that break.
-  | forgot(Sensor)                    // It was accepted, and the beam has just stopped counting.
+  | entered(Sensor)  // It was accepted, and staff must be told of that break.
+  | forgot(Sensor)  // It was accepted, and the beam has just stopped counting.
   | ignored(highest: SequenceNumber)  // Its number was a repeat, or older.
-  | refused(Blocker)
+  | refused(Blocker)  // It was a reset, and the line stays tripped.
+  | unforgettable  // It was a `forget` of a lamp, or a configured or broken beam.
 
-// What held off a reset or a `forget`.
+// What held off a reset.
 pub type Blocker =
   | sensor(Sensor)  // It wasn't known to be clear.
   | silent(Sensor)  // It was silent, whatever its level.
   | stall           // It, or a report that's still to come, may have waited through a hold-up.
-  | unforgettable   // A `forget` named a lamp, a configured beam or a broken one.
 
 // Why a sensor would hold off a reset.
 pub type Problem = unheard | silent | broken
@@ -656,7 +656,6 @@ pub fn Curtain.reset(edit self, number: SequenceNumber, heard_until: MonotonicTi
         and @readings.get(sensor)?.level != :clear
         and not @is_silent_at(sensor, @now)
       :silent(sensor) => not is_too_soon and @is_silent_at(sensor, @now)
-      :unforgettable => false
     }
   }
 
@@ -682,7 +681,7 @@ pub fn Curtain.forget(edit self, number: SequenceNumber, sensor: Sensor) -> Outc
   } else {
     @panel_number == number
       and if not is_spare or (old self).is_broken(sensor) {
-        result is :refused(:unforgettable)
+        result is :unforgettable
       } else if (old self).counts(sensor) {
         result == :forgot(sensor)
       } else {
@@ -710,7 +709,7 @@ pub fn Curtain.forget(edit self, number: SequenceNumber, sensor: Sensor) -> Outc
   if @panel_number is some(last) and number <= last { return :ignored(last) }
 
   @panel_number = number
-  if @settings.requires(sensor) or @level(sensor) == :broken { return :refused(:unforgettable) }
+  if @settings.requires(sensor) or @level(sensor) == :broken { return :unforgettable }
   if not @readings.has(sensor) or @forgotten.has(sensor) { return :accepted }
 
   @forgotten.add(sensor)

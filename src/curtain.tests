@@ -533,7 +533,7 @@ test "forgetting a silent beam leaves the trip for a reset to clear" {
 test "a lamp or a configured beam can't be forgotten, heard or not, and the number is used up" {
   sensor = sensor_named(each("A1", "A2", "B1", "B2", "beam1", "beam2"))
   var curtain = if each(false, true) { running() } else { Curtain(settings, Clock.monotonic()) }
-  expect curtain.forget(5, sensor) == :refused(:unforgettable)
+  expect curtain.forget(5, sensor) == :unforgettable
   expect curtain.press(5) == :ignored(5)
 }
 
@@ -542,7 +542,7 @@ test "a broken beam can't be forgotten until it clears, even once it's silent" {
   curtain.set("beam3", :broken)
   curtain.wait(each(0s, 3s))
   curtain.beat()
-  expect curtain.forget(2, :beam(3)) == :refused(:unforgettable)
+  expect curtain.forget(2, :beam(3)) == :unforgettable
   expect curtain.press(3) is :refused(:sensor(:beam(3)) | :silent(:beam(3)))
 
   curtain.set("beam3", :clear)
@@ -554,7 +554,7 @@ test "a `forget` during muting hides neither someone in the curtain nor a follow
   curtain.set("beam3", :broken)
 
   var lingering = copy curtain
-  expect lingering.forget(2, :beam(3)) == :refused(:unforgettable)
+  expect lingering.forget(2, :beam(3)) == :unforgettable
   lingering.set("A1 A2 B1 B2", :clear)
   expect lingering.phase == :tripped(:beam_broken(:beam(3)))
 

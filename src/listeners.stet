@@ -141,7 +141,6 @@ pub fn serve(listener: Listener, socket: net.Socket, settings: Settings) {
         :silent(sensor) =>
           refusals.warn("reset refused", [("sensor", "{sensor.label()}"), ("reason", "silent")])
         :stall => refusals.warn("reset refused", [("reason", "stalled")])
-        :unforgettable => {}  // A refused `forget` isn't logged.
       }
     }
 

@@ -127,7 +127,7 @@ fn Model.reset(edit self, number: Int) {
 fn Model.forget(edit self, number: Int, index: Index) -> Text {
   if number <= @presses { return "ignored" }
   @presses = number
-  if index != spare or @is_broken[index] { return "refused" }
+  if index != spare or @is_broken[index] { return "unforgettable" }
   if not @counts(index) { return "accepted" }
 
   @spare_state = :forgotten

@@ -94,7 +94,7 @@ pub fn format_reply(request: Request, answer: Answer) -> Text {
       format_list_reply(number, answer.phase, sensor_list(answer.attention))
     :accepted | :entered(_) | :forgot(_) => "{name} {number} ok {state}\n"
     :ignored(highest) => "{name} {highest} ignored {state}\n"
-    :refused(_) => "{name} {number} refused {state}\n"
+    :refused(_) | :unforgettable => "{name} {number} refused {state}\n"
   }
 }
 

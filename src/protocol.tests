@@ -73,7 +73,7 @@ test "a reply tells its sender which request it's for, and what became of it" (
 
   match answer.outcome {
     :accepted | :entered(_) | :forgot(_) => expect outcome == "ok" and number == sent
-    :refused(_) => expect outcome == "refused" and number == sent
+    :refused(_) | :unforgettable => expect outcome == "refused" and number == sent
     :ignored(highest) => expect outcome == "ignored" and number == highest
   }
 }
