@@ -1,5 +1,4 @@
 // Carries datagrams between a socket and the supervisor.
-import logging
 import net
 import tasks
 import server/mailbox
@@ -7,6 +6,7 @@ import ./backlog { Backlog }
 import ./curtain { Settings }
 import ./protocol { Answer, Listener, Message, Request }
 import ./supervisor { Requests }
+import ./warnings { Warnings }
 
 // A reply that can't be sent at once is dropped, since a beam break may be waiting behind it.
 const reply_timeout = 1ms
@@ -25,22 +25,6 @@ table is_allowed(listener: Listener, request: Request) -> Bool {
   _        | :status(_)    => true
   _        | :sensors(_)   => true
   _        | _             => false
-}
-
-// Staff need a warning of a sensor that goes unheard, and of a reset that's refused. But a flood of
-// them could crowd the trips out of the log.
-type Warnings { interval: Duration = 1s, quiet_until: MonotonicTime = MonotonicTime.distant_past() }
-
-fn Warnings.warn(edit self, message: LogLine, fields: [(LogLine, LogLine)]) {
-  now = Clock.monotonic()
-  if now < @quiet_until { return }
-
-  @quiet_until = now + @interval
-  logging.warn(message, fields)
-}
-
-fn Warnings.ignored(edit self, datagram: [u8], reason: LogLine) {
-  @warn("datagram ignored", [("reason", reason), ("text", "{datagram.utf8_lossy().trim()}")])
 }
 
 // Handles one datagram at a time, to keep their order. Returns when it's canceled, or when the
@@ -98,8 +82,7 @@ pub fn serve(listener: Listener, socket: net.Socket, settings: Settings) {
     }
   }
 
-  var warnings = Warnings {}, refusals = Warnings {}, long_ones = Warnings { interval: 1h }
-  var datagram = List<u8>()
+  var warnings = Warnings(), datagram = List<u8>()
   datagram.reserve(max_udp_size + 1)  // With this much room, receiving is twice as fast.
   loop {
     datagram.clear()
@@ -110,7 +93,7 @@ pub fn serve(listener: Listener, socket: net.Socket, settings: Settings) {
     }
 
     if size > protocol.max_datagram_size {
-      long_ones.warn("datagram too long", [])
+      warnings.datagram_too_long()
       continue
     }
 
@@ -119,12 +102,12 @@ pub fn serve(listener: Listener, socket: net.Socket, settings: Settings) {
         _ = mailbox.call(Requests, :unreadable_break) catch _ { return }
       }
 
-      warnings.ignored(datagram, "unreadable")
+      warnings.datagram_ignored(datagram, "unreadable")
       continue
     }
 
     if not is_allowed(listener, request) {
-      warnings.ignored(datagram, "wrong_port")
+      warnings.datagram_ignored(datagram, "wrong_port")
       continue
     }
 
@@ -132,17 +115,10 @@ pub fn serve(listener: Listener, socket: net.Socket, settings: Settings) {
 
     // Repeats are routine, but an older number may mean that the sender has restarted.
     if answer.outcome is :ignored(highest) and request.number() < highest {
-      warnings.ignored(datagram, "older_number")
+      warnings.datagram_ignored(datagram, "older_number")
     }
 
-    if answer.outcome is :refused(blocker) {
-      match blocker {
-        :sensor(sensor) => refusals.warn("reset refused", [("sensor", "{sensor.label()}")])
-        :silent(sensor) =>
-          refusals.warn("reset refused", [("sensor", "{sensor.label()}"), ("reason", "silent")])
-        :stall => refusals.warn("reset refused", [("reason", "stalled")])
-      }
-    }
+    if answer.outcome is :refused(blocker) { warnings.reset_refused(blocker) }
 
     reply = protocol.format_reply(request, answer)
     _ = tasks.limit_waits(reply_timeout, () => Udp.reply(socket, sender, reply))

@@ -12,6 +12,7 @@ import ./journal
 import ./listeners
 import ./sensors { BeamNumber }
 import ./supervisor { Requests }
+import ./warnings
 
 // Every request and every reply passes through these two functions, and so meets their claims.
 claim never uses Udp except [net.listen_udp, listeners.serve]
@@ -82,7 +83,7 @@ fn serve(
     journal.record_change,
     journal.record_entry,
     journal.record_forgotten,
-    listeners.Warnings.warn,
+    warnings.Pacer.warn,
   ]
 
   tasks.cancel_when(
