@@ -18,15 +18,6 @@ const give_way_time = 1ms
 // isn't, so the listeners take them all, and drop those themselves.
 const max_udp_size = 65_535
 
-table is_allowed(listener: Listener, request: Request) -> Bool {
-  :sensors | :report(_, _) => true
-  :panel   | :reset(_)     => true
-  :panel   | :forget(_, _) => true
-  _        | :status(_)    => true
-  _        | :sensors(_)   => true
-  _        | _             => false
-}
-
 // Handles one datagram at a time, to keep their order. Returns when it's canceled, or when the
 // socket or the supervisor has gone.
 pub fn serve(listener: Listener, socket: net.Socket, settings: Settings) {
@@ -58,8 +49,8 @@ pub fn serve(listener: Listener, socket: net.Socket, settings: Settings) {
 
   // Every datagram that isn't too long is parsed, and it's parsed just as it came.
   claim before receive {
-    after receive returned :ok(size, _) {
-      size > protocol.max_datagram_size or protocol.parse_request called
+    after receive(_, _, received, _) returned :ok(_, _) {
+      received.size > protocol.max_datagram_size or protocol.parse_request called
     }
   }
 
@@ -86,43 +77,62 @@ pub fn serve(listener: Listener, socket: net.Socket, settings: Settings) {
   datagram.reserve(max_udp_size + 1)  // With this much room, receiving is twice as fast.
   loop {
     datagram.clear()
-    (size, sender) = match receive(listener, socket, edit datagram, settings.check_interval()) {
-      :ok(received, peer) => (received, peer)
+    sender = match receive(listener, socket, edit datagram, settings.check_interval()) {
+      :ok(_, peer) => peer
       :refused | :timed_out => continue
       :closed | :canceled | :malformed => return
     }
 
-    if size > protocol.max_datagram_size {
-      warnings.datagram_too_long()
-      continue
-    }
-
-    request = protocol.parse_request(datagram) else {
-      if listener is :sensors and protocol.mentions_break(datagram) {
-        _ = mailbox.call(Requests, :unreadable_break) catch _ { return }
-      }
-
-      warnings.datagram_ignored(datagram, "unreadable")
-      continue
-    }
-
-    if not is_allowed(listener, request) {
-      warnings.datagram_ignored(datagram, "wrong_port")
-      continue
-    }
-
-    answer = mailbox.call(Requests, :request(request)) catch _ { return }
-
-    // Repeats are routine, but an older number may mean that the sender has restarted.
-    if answer.outcome is :ignored(highest) and request.number() < highest {
-      warnings.datagram_ignored(datagram, "older_number")
-    }
-
-    if answer.outcome is :refused(blocker) { warnings.reset_refused(blocker) }
-
-    reply = protocol.format_reply(request, answer)
-    _ = tasks.limit_waits(reply_timeout, () => Udp.reply(socket, sender, reply))
+    handle(listener, socket, sender, datagram, edit warnings) catch _ { return }
   }
+}
+
+// Fails if the supervisor has gone, or if this task is canceled while it waits for an answer.
+fn handle(
+  listener: Listener,
+  socket: net.Socket,
+  sender: net.Peer,
+  datagram: [u8],
+  edit warnings: Warnings,
+) {
+  match classify(listener, datagram) {
+    :request(request) => {
+      answer = mailbox.call(Requests, :request(request))
+      warnings.check_outcome(datagram, request, answer.outcome)
+      reply = protocol.format_reply(request, answer)
+      _ = tasks.limit_waits(reply_timeout, () => Udp.reply(socket, sender, reply))
+    }
+    :unreadable_break => {
+      _ = mailbox.call(Requests, :unreadable_break)
+      warnings.datagram_ignored(datagram, "unreadable")
+    }
+    :unreadable => warnings.datagram_ignored(datagram, "unreadable")
+    :wrong_port => warnings.datagram_ignored(datagram, "wrong_port")
+    :too_long => warnings.datagram_too_long()
+  }
+}
+
+// What a datagram is to the listener that received it.
+type Kind = request(Request) | unreadable_break | unreadable | wrong_port | too_long
+
+fn classify(listener: Listener, datagram: [u8]) -> Kind {
+  if datagram.size > protocol.max_datagram_size { return :too_long }
+
+  match protocol.parse_request(datagram) {
+    some(request) if is_allowed(listener, request) => :request(request)
+    some(_) => :wrong_port
+    none if listener is :sensors and protocol.mentions_break(datagram) => :unreadable_break
+    none => :unreadable
+  }
+}
+
+table is_allowed(listener: Listener, request: Request) -> Bool {
+  :sensors | :report(_, _) => true
+  :panel   | :reset(_)     => true
+  :panel   | :forget(_, _) => true
+  _        | :status(_)    => true
+  _        | :sensors(_)   => true
+  _        | _             => false
 }
 
 // Returns the next datagram, as `Udp.receive` does, and notes when none was waiting. It gives up

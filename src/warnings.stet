@@ -1,7 +1,8 @@
 // Staff need a warning of a datagram that goes unheard, and of a reset that's refused. But a flood
 // of those could crowd the trips out of the log.
 import logging
-import ./curtain { Blocker }
+import ./curtain { Blocker, Outcome }
+import ./protocol { Request }
 
 // Each kind has its own pace, so that none can hide another. So does each listener.
 pub type Warnings {
@@ -19,7 +20,17 @@ pub fn Warnings.datagram_ignored(edit self, datagram: [u8], reason: LogLine) {
 
 pub fn Warnings.datagram_too_long(edit self) { @too_long.warn("datagram too long", []) }
 
-pub fn Warnings.reset_refused(edit self, blocker: Blocker) {
+// Warns of a request's outcome, if it's one that staff should see.
+pub fn Warnings.check_outcome(edit self, datagram: [u8], request: Request, outcome: Outcome) {
+  // Repeats are routine, but an older number may mean that the sender has restarted.
+  if outcome is :ignored(highest) and request.number() < highest {
+    @datagram_ignored(datagram, "older_number")
+  }
+
+  if outcome is :refused(blocker) { @reset_refused(blocker) }
+}
+
+fn Warnings.reset_refused(edit self, blocker: Blocker) {
   match blocker {
     :sensor(sensor) => @refused.warn("reset refused", [("sensor", "{sensor.label()}")])
     :silent(sensor) =>
