@@ -31,9 +31,9 @@ pub fn serve(listener: Listener, socket: net.Socket, settings: Settings) {
       and after receive returned _ { mailbox.call called }
   }
 
-  // Nothing is sent in any other way.
-  claim never uses Udp except [Udp.receive, Udp.receive_now, Udp.reply]
-  claim never uses Udp.reply_all
+  // Nothing is sent or received in any other way. The exception doesn't let off `Udp.reply_all`,
+  // and `receive` claims that it sends nothing.
+  claim never uses Udp except [receive, Udp.reply]
 
   // The supervisor gets what was parsed, and only from the port that it belongs on.
   claim before mailbox.call<Message, Answer>(_, message) {
@@ -54,7 +54,6 @@ pub fn serve(listener: Listener, socket: net.Socket, settings: Settings) {
     }
   }
 
-  claim never uses Udp except [receive, Udp.reply]
   claim before receive(_, _, into, _) { into.is_empty() }
   claim before protocol.parse_request(bytes) {
     last receive(_, _, received, _) returned :ok(_, _) and bytes == received
@@ -143,6 +142,8 @@ fn receive(
   edit into: List<u8>,
   interval: Duration,
 ) -> Udp.receive {
+  claim never uses Udp except [Udp.receive, Udp.receive_now]
+
   // What a socket gives is passed on as it came, and no datagram is passed over.
   claim before Udp.receive_now(_, given, _) { given == old into }
   claim Udp.receive_now.calls.size <= 1 and Udp.receive.calls.size <= 1
