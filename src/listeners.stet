@@ -23,17 +23,17 @@ const max_udp_size = 65_535
 pub fn serve(listener: Listener, socket: net.Socket, settings: Settings) {
   // A reply goes to the latest datagram's sender, with an answer that was given after it arrived.
   claim before Udp.reply(_, to, bytes) {
-    last receive returned :ok(_, sender)
+    last receive_in_turn returned :ok(_, sender)
       and to == sender
       and last mailbox.call<Message, Answer>(_, message) returned answer
       and message is :request(request)
       and bytes == protocol.format_reply(request, answer).bytes
-      and after receive returned _ { mailbox.call called }
+      and after receive_in_turn returned _ { mailbox.call called }
   }
 
   // Nothing is sent or received in any other way. The exception doesn't let off `Udp.reply_all`,
-  // and `receive` claims that it sends nothing.
-  claim never uses Udp except [receive, Udp.reply]
+  // and `receive_in_turn` claims that it sends nothing.
+  claim never uses Udp except [receive_in_turn, Udp.reply]
 
   // The supervisor gets what was parsed, and only from the port that it belongs on.
   claim before mailbox.call<Message, Answer>(_, message) {
@@ -48,25 +48,25 @@ pub fn serve(listener: Listener, socket: net.Socket, settings: Settings) {
   }
 
   // Every datagram that isn't too long is parsed, and it's parsed just as it came.
-  claim before receive {
-    after receive(_, _, received, _) returned :ok(_, _) {
+  claim before receive_in_turn {
+    after receive_in_turn(_, _, received, _) returned :ok(_, _) {
       received.size > protocol.max_datagram_size or protocol.parse_request called
     }
   }
 
-  claim before receive(_, _, into, _) { into.is_empty() }
+  claim before receive_in_turn(_, _, into, _) { into.is_empty() }
   claim before protocol.parse_request(bytes) {
-    last receive(_, _, received, _) returned :ok(_, _) and bytes == received
+    last receive_in_turn(_, _, received, _) returned :ok(_, _) and bytes == received
   }
 
   // The sensors' listener never skips a report that it could read.
-  claim before receive {
+  claim before receive_in_turn {
     listener is :panel
       or after protocol.parse_request returned some(:report(_, _)) { mailbox.call called }
   }
 
   // Nor does it skip a break that it couldn't.
-  claim before receive {
+  claim before receive_in_turn {
     listener is :panel or after protocol.parse_request(bytes) returned none {
       not bytes.contains("broken") or mailbox.call called
     }
@@ -76,7 +76,7 @@ pub fn serve(listener: Listener, socket: net.Socket, settings: Settings) {
   datagram.reserve(max_udp_size + 1)  // With this much room, receiving is twice as fast.
   loop {
     datagram.clear()
-    sender = match receive(listener, socket, edit datagram, settings.check_interval()) {
+    sender = match receive_in_turn(listener, socket, edit datagram, settings.check_interval()) {
       :ok(_, peer) => peer
       :refused | :timed_out => continue
       :closed | :canceled | :malformed => return
@@ -134,9 +134,10 @@ table is_allowed(listener: Listener, request: Request) -> Bool {
   _        | _             => false
 }
 
-// Returns the next datagram, as `Udp.receive` does, and notes when none was waiting. It gives up
-// after `interval`, so that a quiet socket is soon noted again.
-fn receive(
+// Returns the next datagram, as `Udp.receive` does, once the other tasks have had their turn. If
+// one is waiting already, it gives way to them. If none is, it notes that it has caught up, and
+// waits. It gives up after `interval`, so that a quiet socket is soon noted again.
+fn receive_in_turn(
   listener: Listener,
   socket: net.Socket,
   edit into: List<u8>,
@@ -178,10 +179,7 @@ fn receive(
   now = Clock.monotonic()
   match Udp.receive_now(socket, edit into, max_udp_size) {
     :ok(size, sender) => {
-      // Nothing has waited yet, so a flood could hold up the other tasks. Taking turns isn't enough
-      // for a large curtain, whose reports would fall behind the panel's slower requests.
-      gives_way = listener is :panel and now - Backlog.caught_up() > interval
-      _ = tasks.sleep(if gives_way { give_way_time } else { 0s })
+      give_way(listener, now, interval)
       :ok(size, sender)
     }
     :refused => :refused
@@ -191,4 +189,12 @@ fn receive(
       tasks.limit_waits(interval, () => Udp.receive(socket, edit into, max_udp_size))
     }
   }
+}
+
+// A listener whose queue never empties never waits, so a flood could hold up the other tasks.
+// Taking turns isn't enough for a large curtain, whose reports would fall behind the panel's slower
+// requests. So the panel's listener also sleeps once the sensors' has been behind for `interval`.
+fn give_way(listener: Listener, now: MonotonicTime, interval: Duration) {
+  is_in_the_way = listener is :panel and now - Backlog.caught_up() > interval
+  _ = tasks.sleep(if is_in_the_way { give_way_time } else { 0s })
 }
