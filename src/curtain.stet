@@ -2,59 +2,24 @@
 import ./sensors { BeamNumber, Lamp, Level, Reading, Sensor, SequenceNumber, max_sensors }
 import ./signs { Signs }
 
+part curtain/settings
+part curtain/readings
+part curtain/causes
+part curtain/muting
+part curtain/gaps
 part good_pallet
-
-pub type TimeLimit = Duration where it > 0s, "must be more than 0s"
 
 // A beam that chatters during a trip mustn't crowd the log.
 const entry_interval = 1s
 
-// A lamp's window is the longest that its break may come after the break of the lamp before.
-pub data Settings {
-  beams: BeamNumber,
-  a2_window: TimeLimit,
-  b1_window: TimeLimit,
-  b2_window: TimeLimit,
-  max_muting: TimeLimit,
-  max_stall: TimeLimit,
-  max_gap: TimeLimit,
-  max_silence: TimeLimit? = none,  // Without it, no sensor is ever silent.
-}
-
 // How often to look for a hold-up. One of half the limit then leaves a quarter for a late timer.
 pub fn Settings.check_interval(self) -> Duration { max(@max_stall / 4, 1us) }
-
-// Whether the line can't run without this sensor.
-fn Settings.requires(self, sensor: Sensor) -> Bool {
-  match sensor {
-    :lamp(_) => true
-    :beam(number) => number <= @beams
-  }
-}
-
-// Why the line tripped.
-pub type Cause =
-  | startup
-  | shutdown
-  | beam_broken(Sensor)   // It broke while the curtain wasn't muted, or outlasted the muting.
-  | out_of_order(Lamp)    // It broke out of turn, or for a second time in one cycle.
-  | cleared_early(Lamp)   // It cleared before B2 broke, so what broke it is shorter than a pallet.
-  | window_expired(Lamp)  // It didn't break in time.
-  | muting_timeout
-  | followed(Sensor)      // It broke during muting, after the pallet had left the curtain.
-  | missed_event(Sensor)  // It skipped a sequence number.
-  | stalled               // The supervisor was held up, so it can't tell when things happened.
-  | silent(Sensor)        // It gave no sign of life within `max_silence`.
-  | unreadable            // A datagram that couldn't be read may have reported a break.
 
 pub type Phase =
   | guarding
   | entering(awaited: Lamp, deadline: MonotonicTime)  // The curtain still guards meanwhile.
   | muted(since: MonotonicTime)
   | tripped(Cause)
-
-// How a muting cycle ended.
-pub type CycleResult = passed | backed_out | tripped
 
 // What became of a sensor's report, or of a request from the panel.
 pub type Outcome =
@@ -78,8 +43,6 @@ pub data Attention { sensor: Sensor, problem: Problem }
 // The first and the last time that nothing was waiting on the sensors' port, between two looks at
 // the clock.
 pub data CatchUps { first: MonotonicTime, last: MonotonicTime }
-
-data LampChange { lamp: Lamp, level: Level, at: MonotonicTime }
 
 pub type Curtain {
   pub readonly settings: Settings,
@@ -220,42 +183,6 @@ pub type Curtain {
     old @phase is :tripped(_) or @phase == old @phase
   }
 
-spec fn ends_with_break(changes: [LampChange], lamp: Lamp) -> Bool {
-  changes.last() is some(last) and last.lamp == lamp and last.level is :broken
-}
-
-spec fn ends_with_break_within(changes: [LampChange], lamp: Lamp, window: Duration) -> Bool {
-  size = changes.size
-  size >= 2
-    and ends_with_break(changes, lamp)
-    and changes[size - 1].at - changes[size - 2].at <= window
-}
-
-spec fn ends_with_a2(changes: [LampChange], settings: Settings) -> Bool {
-  ends_with_break_within(changes, :a2, settings.a2_window)
-    and ends_with_break(changes[..changes.size - 1], :a1)
-}
-
-spec fn ends_with_b1(changes: [LampChange], settings: Settings) -> Bool {
-  ends_with_break_within(changes, :b1, settings.b1_window)
-    and ends_with_a2(changes[..changes.size - 1], settings)
-}
-
-spec fn ends_with_b2(changes: [LampChange], settings: Settings) -> Bool {
-  ends_with_break_within(changes, :b2, settings.b2_window)
-    and ends_with_b1(changes[..changes.size - 1], settings)
-}
-
-// Every lamp and every configured beam has reported.
-spec fn Curtain.has_heard_all(self) -> Bool {
-  (every lamp: Lamp { @readings.has(:lamp(lamp)) })
-    and (every number: BeamNumber { number > @settings.beams or @readings.has(:beam(number)) })
-}
-
-spec fn Curtain.is_all_clear(self) -> Bool {
-  @has_heard_all() and (every _, reading in @readings { reading.level is :clear })
-}
-
 // It has reported since it was last forgotten, if it ever was.
 spec fn Curtain.counts(self, sensor: Sensor) -> Bool {
   @readings.has(sensor) and not @forgotten.has(sensor)
@@ -280,85 +207,9 @@ spec fn Curtain.is_quietest(self, sensor: Sensor) -> Bool {
     })
 }
 
-spec fn Curtain.is_broken(self, sensor: Sensor) -> Bool { @readings.get(sensor)?.level == :broken }
-
-spec fn Curtain.are_beams_clear(self) -> Bool {
-  every sensor, reading in @readings { sensor is :lamp(_) or reading.level is :clear }
-}
-
-// When the clearing came that left no beam broken in this cycle, if none has broken since.
-spec fn Curtain.gap_start(self) -> MonotonicTime? {
-  if @are_beams_clear() { @last_clearing } else { none }
-}
-
-// The lamps before this one are broken, and the rest aren't.
-spec fn Curtain.is_next(self, lamp: Lamp) -> Bool {
-  Lamp.all.all(other => @is_broken(:lamp(other)) == (Int(other) < Int(lamp)))
-}
-
-// Whether a report to a running line is the fault that the cause names, as README.md describes it.
-spec fn Curtain.is_fault(self, cause: Cause, sensor: Sensor, reading: Reading) -> Bool {
-  is_muted = @phase is :muted(_)
-  breaks = reading.level is :broken and not @is_broken(sensor)
-  clears = reading.level is :clear and @is_broken(sensor)
-  is_only_lamp =
-    sensor is :lamp(lamp) and Lamp.all.all(other => other == lamp or not @is_broken(:lamp(other)))
-
-  match cause {
-    :beam_broken(:lamp(_)) => false
-    :beam_broken(beam) if is_muted => clears and is_only_lamp and @is_broken(beam)
-    :beam_broken(beam) => sensor == beam and breaks
-    :followed(beam) => sensor == beam
-      and beam is :beam(_)
-      and breaks
-      and is_muted
-      and @gap_start() is some(start)
-      and @now - start > @settings.max_gap
-    :out_of_order(lamp) => sensor == :lamp(lamp) and breaks and (is_muted or not @is_next(lamp))
-    :cleared_early(lamp) => sensor == :lamp(lamp) and clears and not is_muted
-    :missed_event(skipper) =>
-      sensor == skipper and @readings.get(sensor) is some(last) and reading.number > last.number + 1
-    :startup | :shutdown | :window_expired(_) | :muting_timeout | :stalled | :silent(_) => false
-    :unreadable => false
-  }
-}
-
-spec fn window_of(lamp: Lamp, settings: Settings) -> Duration? {
-  match lamp {
-    :a1 => none
-    :a2 => settings.a2_window
-    :b1 => settings.b1_window
-    :b2 => settings.b2_window
-  }
-}
-
-// Whether the wait until `now`, on a running line, runs out the limit that the cause names.
-spec fn Curtain.is_overdue(self, cause: Cause, now: MonotonicTime) -> Bool {
-  match (cause, @phase) {
-    (:silent(sensor), _) => @is_silent_at(sensor, now) and @is_quietest(sensor)
-    (:muting_timeout, :muted(since)) => now - since >= @settings.max_muting
-    (_, :muted(_)) => false
-    (:window_expired(lamp), _) => @is_next(lamp)
-      and window_of(lamp, @settings) is some(window)
-      and @lamp_changes.last() is some(last)
-      and now - last.at > window
-    else => false
-  }
-}
-
-// Whether a window or the maximum has run out by then.
-spec fn Curtain.is_past_deadline(self, time: MonotonicTime) -> Bool {
-  @is_overdue(:muting_timeout, time)
-    or Lamp.all.any(lamp => @is_overdue(:window_expired(lamp), time))
-}
-
 // A hold-up has just ended, or something that waited through one may still have to be handled.
 spec fn Curtain.is_too_soon(self, heard_until: MonotonicTime) -> Bool {
   @stall_end is some(end) and (@now - end <= @settings.max_stall or heard_until < end)
-}
-
-spec fn Curtain.has_seen(self, sensor: Sensor, number: Int) -> Bool {
-  @readings.get(sensor) is some(last) and number <= last.number
 }
 
 pub fn Curtain.new(settings: Settings, now: MonotonicTime) -> Curtain {
@@ -483,15 +334,6 @@ fn Curtain.longest_silent(self, time: MonotonicTime) -> Sensor? {
   limit = try @settings.max_silence
   oldest = try @signs.oldest()
   if time - oldest.at > limit { oldest.sensor } else { none }
-}
-
-// The deadline is that of a window or the maximum.
-fn Curtain.time_to_deadline(self) -> Duration {
-  match @phase {
-    :entering(_, deadline) => deadline - @now + 1us
-    :muted(since) => @settings.max_muting - (@now - since)
-    :guarding | :tripped(_) => forever
-  }
 }
 
 // Every datagram that arrived before `heard_until` has been handled, on both ports.
@@ -730,14 +572,6 @@ pub fn Curtain.shut_down(edit self) {
   if @phase is not :tripped(_) { @phase = :tripped(:shutdown) }
 }
 
-// Only for a curtain whose muting has just ended.
-pub fn Curtain.cycle_result(self) -> CycleResult {
-  claim (result is :tripped) == (@phase is :tripped(_))
-
-  if @phase is :tripped(_) { return :tripped }
-  if @last_lamp is some(:a1 | :a2) { :backed_out } else { :passed }
-}
-
 // The sensors that would hold off a reset now, whether or not the line is tripped.
 pub fn Curtain.needing_attention(self) -> List<Attention> {
   claim every item in result { @problem(item.sensor) == item.problem }
@@ -827,41 +661,6 @@ fn Curtain.phase_after(self, sensor: Sensor, reading: Reading, previous: Reading
     :lamp(lamp) => @phase_after_clearing(lamp)
   }
 }
-
-fn Curtain.phase_after_break(self, lamp: Lamp) -> Phase {
-  match (@phase, lamp) {
-    (:guarding, :a1) => :entering(:a2, @now + @settings.a2_window)
-    (:entering(:a2, _), :a2) => :entering(:b1, @now + @settings.b1_window)
-    (:entering(:b1, _), :b1) => :entering(:b2, @now + @settings.b2_window)
-    (:entering(:b2, _), :b2) => :muted(@now)
-    else => :tripped(:out_of_order(lamp))
-  }
-}
-
-// Muting ends when the pallet leaves the last lamp. Whatever is still in the curtain isn't it.
-fn Curtain.phase_after_clearing(self, lamp: Lamp) -> Phase {
-  if @phase is not :muted(_) { return :tripped(:cleared_early(lamp)) }
-  if Lamp.all.any(other => other != lamp and @level(:lamp(other)) == :broken) { return @phase }
-  if @broken_beam() is some(beam) { return :tripped(:beam_broken(beam)) }
-
-  :guarding
-}
-
-// If no beam is broken, the latest clearing is the one that began the gap.
-fn Curtain.has_pallet_left(self) -> Bool {
-  @last_clearing is some(cleared) and @now - cleared > @settings.max_gap and @broken_beam() is none
-}
-
-fn Curtain.broken_beam(self) -> Sensor? {
-  for sensor, reading in @readings {
-    if sensor is :beam(_) and reading.level is :broken { return sensor }
-  }
-
-  none
-}
-
-// Returns none if the sensor has never reported.
-fn Curtain.level(self, sensor: Sensor) -> Level? { @readings.get(sensor)?.level }
 
 // Returns a sensor that has never reported, is silent or is broken, if there is one.
 fn Curtain.reset_blocker(self) -> Blocker? {

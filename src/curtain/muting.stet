@@ -1,0 +1,89 @@
+// A muting cycle: the order of the lamps, their windows, the maximum time, and how it ended.
+part of curtain
+
+// How a muting cycle ended.
+pub type CycleResult = passed | backed_out | tripped
+
+data LampChange { lamp: Lamp, level: Level, at: MonotonicTime }
+
+fn Curtain.phase_after_break(self, lamp: Lamp) -> Phase {
+  match (@phase, lamp) {
+    (:guarding, :a1) => :entering(:a2, @now + @settings.a2_window)
+    (:entering(:a2, _), :a2) => :entering(:b1, @now + @settings.b1_window)
+    (:entering(:b1, _), :b1) => :entering(:b2, @now + @settings.b2_window)
+    (:entering(:b2, _), :b2) => :muted(@now)
+    else => :tripped(:out_of_order(lamp))
+  }
+}
+
+// Muting ends when the pallet leaves the last lamp. Whatever is still in the curtain isn't it.
+fn Curtain.phase_after_clearing(self, lamp: Lamp) -> Phase {
+  if @phase is not :muted(_) { return :tripped(:cleared_early(lamp)) }
+  if Lamp.all.any(other => other != lamp and @level(:lamp(other)) == :broken) { return @phase }
+  if @broken_beam() is some(beam) { return :tripped(:beam_broken(beam)) }
+
+  :guarding
+}
+
+// The deadline is that of a window or the maximum.
+fn Curtain.time_to_deadline(self) -> Duration {
+  match @phase {
+    :entering(_, deadline) => deadline - @now + 1us
+    :muted(since) => @settings.max_muting - (@now - since)
+    :guarding | :tripped(_) => forever
+  }
+}
+
+// Only for a curtain whose muting has just ended.
+pub fn Curtain.cycle_result(self) -> CycleResult {
+  claim (result is :tripped) == (@phase is :tripped(_))
+
+  if @phase is :tripped(_) { return :tripped }
+  if @last_lamp is some(:a1 | :a2) { :backed_out } else { :passed }
+}
+
+// The lamps before this one are broken, and the rest aren't.
+spec fn Curtain.is_next(self, lamp: Lamp) -> Bool {
+  Lamp.all.all(other => @is_broken(:lamp(other)) == (Int(other) < Int(lamp)))
+}
+
+spec fn window_of(lamp: Lamp, settings: Settings) -> Duration? {
+  match lamp {
+    :a1 => none
+    :a2 => settings.a2_window
+    :b1 => settings.b1_window
+    :b2 => settings.b2_window
+  }
+}
+
+// Whether a window or the maximum has run out by then.
+spec fn Curtain.is_past_deadline(self, time: MonotonicTime) -> Bool {
+  @is_overdue(:muting_timeout, time)
+    or Lamp.all.any(lamp => @is_overdue(:window_expired(lamp), time))
+}
+
+spec fn ends_with_break(changes: [LampChange], lamp: Lamp) -> Bool {
+  changes.last() is some(last) and last.lamp == lamp and last.level is :broken
+}
+
+spec fn ends_with_break_within(changes: [LampChange], lamp: Lamp, window: Duration) -> Bool {
+  size = changes.size
+  size >= 2
+    and ends_with_break(changes, lamp)
+    and changes[size - 1].at - changes[size - 2].at <= window
+}
+
+spec fn ends_with_a2(changes: [LampChange], settings: Settings) -> Bool {
+  ends_with_break_within(changes, :a2, settings.a2_window)
+    and ends_with_break(changes[..changes.size - 1], :a1)
+}
+
+spec fn ends_with_b1(changes: [LampChange], settings: Settings) -> Bool {
+  ends_with_break_within(changes, :b1, settings.b1_window)
+    and ends_with_a2(changes[..changes.size - 1], settings)
+}
+
+spec fn ends_with_b2(changes: [LampChange], settings: Settings) -> Bool {
+  ends_with_break_within(changes, :b2, settings.b2_window)
+    and ends_with_b1(changes[..changes.size - 1], settings)
+}
