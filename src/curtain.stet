@@ -1,19 +1,13 @@
-// The safety rules, as plain state that uses no clock, socket or log.
+// The safety rules, as plain state that uses no clock, socket or log. This file has the state, what
+// always holds of it, and how the time and the sensors' reports change it. Each part has one
+// subject: its code, and then the spec functions that the claims about it use.
 import ./sensors { BeamNumber, Lamp, Level, Reading, Sensor, SequenceNumber, max_sensors }
 import ./signs { Signs }
 
-part curtain/settings
-part curtain/readings
-part curtain/causes
-part curtain/muting
-part curtain/gaps
+part curtain/settings, curtain/readings, curtain/causes
+part curtain/muting, curtain/gaps, curtain/silence, curtain/hold_ups, curtain/entries
+part curtain/panel, curtain/attention
 part good_pallet
-
-// A beam that chatters during a trip mustn't crowd the log.
-const entry_interval = 1s
-
-// How often to look for a hold-up. One of half the limit then leaves a quarter for a late timer.
-pub fn Settings.check_interval(self) -> Duration { max(@max_stall / 4, 1us) }
 
 pub type Phase =
   | guarding
@@ -29,20 +23,6 @@ pub type Outcome =
   | ignored(highest: SequenceNumber)  // Its number was a repeat, or older.
   | refused(Blocker)  // It was a reset, and the line stays tripped.
   | unforgettable  // It was a `forget` of a lamp, or a configured or broken beam.
-
-// What held off a reset.
-pub type Blocker =
-  | sensor(Sensor)  // It wasn't known to be clear.
-  | silent(Sensor)  // It was silent, whatever its level.
-  | stall           // It, or a report that's still to come, may have waited through a hold-up.
-
-// Why a sensor would hold off a reset.
-pub type Problem = unheard | silent | broken
-pub data Attention { sensor: Sensor, problem: Problem }
-
-// The first and the last time that nothing was waiting on the sensors' port, between two looks at
-// the clock.
-pub data CatchUps { first: MonotonicTime, last: MonotonicTime }
 
 pub type Curtain {
   pub readonly settings: Settings,
@@ -183,35 +163,6 @@ pub type Curtain {
     old @phase is :tripped(_) or @phase == old @phase
   }
 
-// It has reported since it was last forgotten, if it ever was.
-spec fn Curtain.counts(self, sensor: Sensor) -> Bool {
-  @readings.has(sensor) and not @forgotten.has(sensor)
-}
-
-// It counts, but has given no sign of life within `max_silence` of that time.
-spec fn Curtain.is_silent_at(self, sensor: Sensor, time: MonotonicTime) -> Bool {
-  @settings.max_silence is some(limit)
-    and @counts(sensor)
-    and not (@signs.latest.get(sensor) is some(at) and time - at <= limit)
-}
-
-spec fn Curtain.has_silent_sensor(self, time: MonotonicTime) -> Bool {
-  any sensor, _ in @readings { @is_silent_at(sensor, time) }
-}
-
-// No other's latest sign of life is older, or as old and from a sensor that comes before it.
-spec fn Curtain.is_quietest(self, sensor: Sensor) -> Bool {
-  @signs.latest.get(sensor) is some(oldest)
-    and (every other, at in @signs.latest {
-      oldest < at or (oldest == at and sensor.position() <= other.position())
-    })
-}
-
-// A hold-up has just ended, or something that waited through one may still have to be handled.
-spec fn Curtain.is_too_soon(self, heard_until: MonotonicTime) -> Bool {
-  @stall_end is some(end) and (@now - end <= @settings.max_stall or heard_until < end)
-}
-
 pub fn Curtain.new(settings: Settings, now: MonotonicTime) -> Curtain {
   claim result.phase is :tripped(:startup) and result.readings.is_empty()
 
@@ -289,15 +240,6 @@ pub fn Curtain.advance(edit self, now: MonotonicTime, catch_ups: CatchUps?) {
   }
 }
 
-// If the supervisor has been held up since its last look, returns when that ended, or `now` if it
-// hasn't. Catching up just before a look mustn't hide how long that took.
-fn Curtain.end_of_stall(self, now: MonotonicTime, catch_ups: CatchUps?) -> MonotonicTime? {
-  if now - @now > @settings.max_stall { return now }
-
-  behind_until = catch_ups?.first else now
-  if behind_until - @caught_up > @settings.max_stall { behind_until } else { none }
-}
-
 // How long the supervisor may sleep before it calls `advance`. A pause shows only as a long time
 // between two calls, so it has to wake even on a line that's quiet or tripped.
 pub fn Curtain.time_to_sleep(self) -> Duration {
@@ -321,19 +263,6 @@ fn Curtain.time_left(self) -> Duration {
   claim result > 0s
 
   if @phase is :tripped(_) { forever } else { min(@time_to_deadline(), @time_to_silence()) }
-}
-
-fn Curtain.time_to_silence(self) -> Duration {
-  limit = @settings.max_silence else return forever
-  oldest = @signs.oldest() else return forever
-  limit - (@now - oldest.at) + 1us
-}
-
-// Returns the sensor whose latest sign of life is the oldest, if it's silent by then.
-fn Curtain.longest_silent(self, time: MonotonicTime) -> Sensor? {
-  limit = try @settings.max_silence
-  oldest = try @signs.oldest()
-  if time - oldest.at > limit { oldest.sensor } else { none }
 }
 
 // Every datagram that arrived before `heard_until` has been handled, on both ports.
@@ -466,183 +395,6 @@ pub fn Curtain.report(
   if is_entry { :entered(sensor) } else { :accepted }
 }
 
-// A refused reset uses up its number, so that a late copy can't restart the line by surprise.
-// Every datagram that arrived before `heard_until` has been handled, on both ports.
-pub fn Curtain.reset(edit self, number: SequenceNumber, heard_until: MonotonicTime) -> Outcome {
-  // A repeated or older number changes nothing. Any other clears a trip exactly if all is clear,
-  // no sensor is silent, no hold-up has just ended, and nothing that waited through one is still to
-  // be handled.
-  spec is_too_soon = (old self).is_too_soon(heard_until)
-  claim if old @panel_number is some(last) and number <= last {
-    result == :ignored(last) and identical(self, old self)
-  } else {
-    result is :accepted | :refused(_)
-      and @panel_number == number
-      and @phase
-        == if old @phase is :tripped(_)
-            and @is_all_clear()
-            and not @has_silent_sensor(@now)
-            and not is_too_soon {
-              :guarding
-            } else {
-              old @phase
-            }
-  }
-
-  // The panel is told `ok` only if the line runs, and a refusal names what's in the way.
-  claim if result is :accepted { @phase is not :tripped(_) }
-  claim if result is :refused(blocker) {
-    @phase is :tripped(_) and match blocker {
-      :stall => is_too_soon
-      :sensor(sensor) => not is_too_soon
-        and @readings.get(sensor)?.level != :clear
-        and not @is_silent_at(sensor, @now)
-      :silent(sensor) => not is_too_soon and @is_silent_at(sensor, @now)
-    }
-  }
-
-  if @panel_number is some(last) and number <= last { return :ignored(last) }
-
-  @panel_number = number
-  if @phase is not :tripped(_) { return :accepted }
-  if @is_recovering(heard_until) { return :refused(:stall) }
-  if @reset_blocker() is some(blocker) { return :refused(blocker) }
-
-  @phase = :guarding
-  @last_entry = none
-  :accepted
-}
-
-// A broken beam can't be forgotten, since it may be a real one with someone in it, and a reset
-// would then restart the line.
-pub fn Curtain.forget(edit self, number: SequenceNumber, sensor: Sensor) -> Outcome {
-  // A repeated or older number changes nothing. Any other is used up, even by a refusal.
-  spec is_spare = sensor is :beam(beam) and beam > (old @settings).beams
-  claim if old @panel_number is some(last) and number <= last {
-    result == :ignored(last) and identical(self, old self)
-  } else {
-    @panel_number == number
-      and if not is_spare or (old self).is_broken(sensor) {
-        result is :unforgettable
-      } else if (old self).counts(sensor) {
-        result == :forgot(sensor)
-      } else {
-        result is :accepted
-      }
-  }
-
-  // It forgets no other sensor, and gives none a sign of life.
-  claim every other: Sensor {
-    result == :forgot(other)
-      or (@forgotten.has(other) == (old @forgotten).has(other)
-        and @signs.latest.get(other) == (old @signs).latest.get(other))
-  }
-
-  // After an `ok`, the beam isn't listed, doesn't hold off a reset and never falls silent.
-  claim if result is :accepted | :forgot(_) {
-    not @counts(sensor)
-      and @problem(sensor) is none
-      and (every time: MonotonicTime { not @is_silent_at(sensor, time) })
-  }
-
-  // It never clears a trip, or starts or ends muting.
-  claim @phase == old @phase
-
-  if @panel_number is some(last) and number <= last { return :ignored(last) }
-
-  @panel_number = number
-  if @settings.requires(sensor) or @level(sensor) == :broken { return :unforgettable }
-  if not @readings.has(sensor) or @forgotten.has(sensor) { return :accepted }
-
-  @forgotten.add(sensor)
-  @signs.remove(sensor)
-  :forgot(sensor)
-}
-
-// There's no telling which sensor broke, so muting doesn't excuse it, and no reading changes.
-pub fn Curtain.hear_unreadable_break(edit self) {
-  claim old @phase is :tripped(_) or @phase is :tripped(:unreadable)
-
-  if @phase is not :tripped(_) { @phase = :tripped(:unreadable) }
-}
-
-pub fn Curtain.shut_down(edit self) {
-  claim old @phase is :tripped(_) or @phase is :tripped(:shutdown)
-
-  if @phase is not :tripped(_) { @phase = :tripped(:shutdown) }
-}
-
-// The sensors that would hold off a reset now, whether or not the line is tripped.
-pub fn Curtain.needing_attention(self) -> List<Attention> {
-  claim every item in result { @problem(item.sensor) == item.problem }
-  claim every sensor: Sensor {
-    if @problem(sensor) is some(problem) { result.has(Attention { sensor, problem }) }
-  }
-
-  claim every i in 1..result.size {
-    result[i - 1].sensor.position() < result[i].sensor.position()
-  }
-
-  // Staff who mend all that's listed aren't then refused for a sensor.
-  claim result.is_empty() == (@is_all_clear() and not @has_silent_sensor(@now))
-
-  var found = List<Attention>()
-  for position in 0..max_sensors {
-    invariant every item in found {
-      item.sensor.position() < position and @problem(item.sensor) == item.problem
-    }
-
-    invariant every other: Sensor {
-      if other.position() < position and @problem(other) is some(problem) {
-        found.has(Attention { sensor: other, problem })
-      }
-    }
-
-    sensor = Sensor.at(position)
-    if @problem(sensor) is some(problem) { found.push(Attention { sensor, problem }) }
-  }
-
-  found
-}
-
-fn Curtain.problem(self, sensor: Sensor) -> Problem? {
-  claim match result {
-    some(:unheard) =>
-      not @readings.has(sensor) and not (sensor is :beam(number) and number > @settings.beams)
-    some(:silent) => @is_silent_at(sensor, @now)
-    some(:broken) => @is_broken(sensor) and not @is_silent_at(sensor, @now)
-    none => (@readings.has(sensor) or (sensor is :beam(number) and number > @settings.beams))
-      and not @is_broken(sensor)
-      and not @is_silent_at(sensor, @now)
-  }
-
-  level = @level(sensor) else return if @settings.requires(sensor) { :unheard } else { none }
-  if @is_silent(sensor) { :silent } else if level is :broken { :broken } else { none }
-}
-
-// Only for a sensor that has reported.
-fn Curtain.is_silent(self, sensor: Sensor) -> Bool {
-  limit = @settings.max_silence else return false
-  at = @signs.latest.get(sensor) else return not @forgotten.has(sensor)
-  @now - at > limit
-}
-
-// Whether what's handled now may have waited through a hold-up. The line can't run until that's
-// over.
-fn Curtain.is_recovering(self, heard_until: MonotonicTime) -> Bool {
-  @phase is :tripped(_)
-    and @stall_end is some(end)
-    and (@now - end <= @settings.max_stall or heard_until < end)
-}
-
-// Whether a new report shows someone entering during a trip, and it's time to tell staff.
-fn Curtain.is_entry_to_log(self, sensor: Sensor, level: Level) -> Bool {
-  if @phase is not :tripped(_) or sensor is :lamp(_) or level is :clear { return false }
-  if @last_entry is some(last) and @now - last < entry_interval { return false }
-
-  @broken_beam() is none
-}
-
 fn Curtain.phase_after(self, sensor: Sensor, reading: Reading, previous: Reading?) -> Phase {
   if @phase is :tripped(_) { return @phase }
 
@@ -662,20 +414,15 @@ fn Curtain.phase_after(self, sensor: Sensor, reading: Reading, previous: Reading
   }
 }
 
-// Returns a sensor that has never reported, is silent or is broken, if there is one.
-fn Curtain.reset_blocker(self) -> Blocker? {
-  for lamp in Lamp.all {
-    if not @readings.has(:lamp(lamp)) { return :sensor(:lamp(lamp)) }
-  }
+// There's no telling which sensor broke, so muting doesn't excuse it, and no reading changes.
+pub fn Curtain.hear_unreadable_break(edit self) {
+  claim old @phase is :tripped(_) or @phase is :tripped(:unreadable)
 
-  for number in 1..=@settings.beams {
-    if not @readings.has(:beam(number)) { return :sensor(:beam(number)) }
-  }
+  if @phase is not :tripped(_) { @phase = :tripped(:unreadable) }
+}
 
-  for sensor, reading in @readings {
-    if @is_silent(sensor) { return :silent(sensor) }
-    if reading.level is :broken { return :sensor(sensor) }
-  }
+pub fn Curtain.shut_down(edit self) {
+  claim old @phase is :tripped(_) or @phase is :tripped(:shutdown)
 
-  none
+  if @phase is not :tripped(_) { @phase = :tripped(:shutdown) }
 }
