@@ -42,9 +42,7 @@ pub fn Curtain.reset(edit self, number: SequenceNumber, heard_until: MonotonicTi
     }
   }
 
-  if @panel_number is some(last) and number <= last { return :ignored(last) }
-
-  @panel_number = number
+  if use_up_number(edit @panel_number, number) is some(ignored) { return ignored }
   if @phase is not :tripped(_) { return :accepted }
   if @is_recovering(heard_until) { return :refused(:stall) }
   if @reset_blocker() is some(blocker) { return :refused(blocker) }
@@ -107,15 +105,21 @@ pub fn Curtain.forget(edit self, number: SequenceNumber, sensor: Sensor) -> Outc
   // It never clears a trip, or starts or ends muting.
   claim @phase == old @phase
 
-  if @panel_number is some(last) and number <= last { return :ignored(last) }
-
-  @panel_number = number
+  if use_up_number(edit @panel_number, number) is some(ignored) { return ignored }
   if @settings.requires(sensor) or @level(sensor) == :broken { return :unforgettable }
   if not @readings.has(sensor) or @forgotten.has(sensor) { return :accepted }
 
   @forgotten.add(sensor)
   @signs.remove(sensor)
   :forgot(sensor)
+}
+
+// Makes the number the panel's highest. If it's a repeat or older, returns the outcome instead.
+fn use_up_number(edit highest: SequenceNumber?, number: SequenceNumber) -> Outcome? {
+  if highest is some(last) and number <= last { return :ignored(last) }
+
+  highest = number
+  none
 }
 
 // It has reported since it was last forgotten, if it ever was.
