@@ -272,102 +272,36 @@ pub fn Curtain.report(
   reading: Reading,
   heard_until: MonotonicTime,
 ) -> Outcome {
+  spec before = old self
+  spec is_new = not before.has_seen(sensor, reading.number)
+
   // A repeated or older number changes nothing. Any other report becomes the sensor's reading.
-  spec is_new = not (old self).has_seen(sensor, reading.number)
   claim if is_new {
     result is :accepted | :entered(_) and @readings.get(sensor) == reading
   } else {
-    result is :ignored(_) and identical(self, old self)
+    result is :ignored(_) and identical(self, before)
   }
 
-  // Staff are told of a break in a clear curtain during a trip, and of nothing else, unless they
-  // were told of one in this trip less than a second ago.
-  spec enters = is_new
-    and old @phase is :tripped(_)
-    and sensor is :beam(_)
-    and reading.level is :broken
-    and (old self).are_beams_clear()
-  claim if enters and not (old @last_entry is some(told) and @now - told < 1s) {
-    result == :entered(sensor) and @last_entry == @now
-  } else {
-    result is not :entered(_) and @last_entry == old @last_entry
-  }
+  claim keeps_other_readings(before, self, sensor)
+  claim names_highest_number(self, sensor, result)
 
-  // A sensor that has restarted goes on from this number, and would go unheard if it were too low.
-  claim if result is :ignored(highest) { @readings.get(sensor)?.number == highest }
+  // What trips the line (curtain/causes.stet).
+  claim if is_new { trips_for_unmuted_break(before, self, sensor, reading) }
+  claim trips_for_skipped_number(before, self, sensor, reading)
+  claim if is_new { trips_just_for_fault(before, self, sensor, reading) }
 
-  claim every other: Sensor {
-    other == sensor or @readings.get(other) == (old @readings).get(other)
-  }
+  // Muting cycles and their gaps (curtain/muting.stet, curtain/gaps.stet).
+  claim records_lamp_change(before, self, sensor, reading)
+  claim ends_cycle_at_last_lamp(before, self, sensor)
+  claim if is_new { times_gap_from_clearing(before, self, sensor, reading) }
 
-  // A forgotten beam counts again from its next newly numbered report, and only from that.
-  claim every other: Sensor {
-    @forgotten.has(other) == ((old @forgotten).has(other) and not (other == sensor and is_new))
-  }
+  // Heartbeats and signs of life (curtain/silence.stet).
+  claim takes_heartbeat_for_no_event(before, self, sensor, reading)
+  claim notes_sign_of_life(before, self, sensor, reading, heard_until)
 
-  // A newly numbered report is a sign of life, from its own sensor alone, unless it comes while
-  // resets are refused for a hold-up.
-  spec is_sign = is_new and not (old @phase is :tripped(_) and (old self).is_too_soon(heard_until))
-  claim every other: Sensor {
-    @signs.latest.get(other)
-      == if other == sensor and is_sign { some(@now) } else { (old @signs).latest.get(other) }
-  }
-
-  // A heartbeat is no break or clearing, and extends no window, gap or muting cycle.
-  claim if (old @readings).get(sensor) is some(last)
-      and reading.number == last.number + 1
-      and reading.level == last.level {
-    @phase == old @phase and (@phase is not :muted(_) or @last_clearing == old @last_clearing)
-  }
-
-  // The history gets each change of a lamp's level, and nothing else.
-  claim if is_new
-      and sensor is :lamp(lamp)
-      and (old @readings).get(sensor)?.level != reading.level {
-    @lamp_changes == old @lamp_changes + [LampChange { lamp, level: reading.level, at: @now }]
-  } else {
-    @lamp_changes == old @lamp_changes
-  }
-
-  // A beam break while the curtain isn't muted always trips.
-  claim if is_new and sensor is :beam(_) and reading.level is :broken {
-    old @phase is :muted(_) or @phase is :tripped(_)
-  }
-
-  // A cycle starts with no clearing, and neither a lamp nor a repeated level makes one.
-  claim if is_new and @phase is :muted(_) {
-    if old @phase is not :muted(_) {
-      @last_clearing is none
-    } else if sensor is :beam(_) and (old self).is_broken(sensor) and reading.level is :clear {
-      @last_clearing == @now
-    } else {
-      @last_clearing == old @last_clearing
-    }
-  }
-
-  // Only the last lamp's clearing ends a cycle without a trip. The pallet has passed if that's B1
-  // or B2, and has backed out if it's A1 or A2.
-  claim if old @phase is :muted(_) and @phase is not :muted(_) | :tripped(_) {
-    (every lamp: Lamp { (old self).is_broken(:lamp(lamp)) == (sensor == :lamp(lamp)) })
-      and match sensor {
-        :lamp(:a1 | :a2) => @cycle_result() is :backed_out
-        :lamp(:b1 | :b2) => @cycle_result() is :passed
-        :beam(_) => false
-      }
-  }
-
-  // A lost or overtaken report can't hide a person.
-  claim if (old @readings).get(sensor) is some(last) and reading.number > last.number + 1 {
-    @phase is :tripped(_)
-  }
-
-  // It trips a running line exactly if the report is a fault, and names that as the cause.
-  claim if is_new and old @phase is not :tripped(_) {
-    match @phase {
-      :tripped(cause) => (old self).is_fault(cause, sensor, reading)
-      else => every cause: Cause { not (old self).is_fault(cause, sensor, reading) }
-    }
-  }
+  // Entries during a trip, and forgotten beams (curtain/entries.stet, curtain/panel.stet).
+  claim tells_of_entry(before, self, sensor, reading, result)
+  claim brings_back_forgotten_beam(before, self, sensor, reading)
 
   previous = @readings.get(sensor)
   if previous is some(last) and reading.number <= last.number { return :ignored(last.number) }

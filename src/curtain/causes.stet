@@ -56,3 +56,42 @@ spec fn Curtain.is_overdue(self, cause: Cause, now: MonotonicTime) -> Bool {
     else => false
   }
 }
+
+// A beam break while the curtain isn't muted always trips.
+spec fn trips_for_unmuted_break(
+  before: Curtain,
+  after: Curtain,
+  sensor: Sensor,
+  reading: Reading,
+) -> Bool {
+  if sensor is :beam(_) and reading.level is :broken {
+    before.phase is :muted(_) or after.phase is :tripped(_)
+  }
+}
+
+// A lost or overtaken report can't hide a person.
+spec fn trips_for_skipped_number(
+  before: Curtain,
+  after: Curtain,
+  sensor: Sensor,
+  reading: Reading,
+) -> Bool {
+  if before.readings.get(sensor) is some(last) and reading.number > last.number + 1 {
+    after.phase is :tripped(_)
+  }
+}
+
+// A report trips a running line exactly if it's a fault, and names that as the cause.
+spec fn trips_just_for_fault(
+  before: Curtain,
+  after: Curtain,
+  sensor: Sensor,
+  reading: Reading,
+) -> Bool {
+  if before.phase is not :tripped(_) {
+    match after.phase {
+      :tripped(cause) => before.is_fault(cause, sensor, reading)
+      else => every cause: Cause { not before.is_fault(cause, sensor, reading) }
+    }
+  }
+}

@@ -11,3 +11,21 @@ fn Curtain.has_pallet_left(self) -> Bool {
 spec fn Curtain.gap_start(self) -> MonotonicTime? {
   if @are_beams_clear() { @last_clearing } else { none }
 }
+
+// A cycle starts with no clearing, and neither a lamp nor a repeated level makes one.
+spec fn times_gap_from_clearing(
+  before: Curtain,
+  after: Curtain,
+  sensor: Sensor,
+  reading: Reading,
+) -> Bool {
+  if after.phase is :muted(_) {
+    if before.phase is not :muted(_) {
+      after.last_clearing is none
+    } else if sensor is :beam(_) and before.is_broken(sensor) and reading.level is :clear {
+      after.last_clearing == after.now
+    } else {
+      after.last_clearing == before.last_clearing
+    }
+  }
+}

@@ -87,3 +87,33 @@ spec fn ends_with_b2(changes: [LampChange], settings: Settings) -> Bool {
   ends_with_break_within(changes, :b2, settings.b2_window)
     and ends_with_b1(changes[..changes.size - 1], settings)
 }
+
+// The history gets each change of a lamp's level, and nothing else.
+spec fn records_lamp_change(
+  before: Curtain,
+  after: Curtain,
+  sensor: Sensor,
+  reading: Reading,
+) -> Bool {
+  if not before.has_seen(sensor, reading.number)
+      and sensor is :lamp(lamp)
+      and before.readings.get(sensor)?.level != reading.level {
+    change = LampChange { lamp, level: reading.level, at: after.now }
+    after.lamp_changes == before.lamp_changes + [change]
+  } else {
+    after.lamp_changes == before.lamp_changes
+  }
+}
+
+// Only the last lamp's clearing ends a cycle without a trip. The pallet has passed if that's B1 or
+// B2, and has backed out if it's A1 or A2.
+spec fn ends_cycle_at_last_lamp(before: Curtain, after: Curtain, sensor: Sensor) -> Bool {
+  if before.phase is :muted(_) and after.phase is not :muted(_) | :tripped(_) {
+    (every lamp: Lamp { before.is_broken(:lamp(lamp)) == (sensor == :lamp(lamp)) })
+      and match sensor {
+        :lamp(:a1 | :a2) => after.cycle_result() is :backed_out
+        :lamp(:b1 | :b2) => after.cycle_result() is :passed
+        :beam(_) => false
+      }
+  }
+}

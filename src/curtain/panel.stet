@@ -126,3 +126,16 @@ fn use_up_number(edit highest: SequenceNumber?, number: SequenceNumber) -> Outco
 spec fn Curtain.counts(self, sensor: Sensor) -> Bool {
   @readings.has(sensor) and not @forgotten.has(sensor)
 }
+
+// A forgotten beam counts again from its next newly numbered report, and only from that.
+spec fn brings_back_forgotten_beam(
+  before: Curtain,
+  after: Curtain,
+  sensor: Sensor,
+  reading: Reading,
+) -> Bool {
+  is_new = not before.has_seen(sensor, reading.number)
+  every other: Sensor {
+    after.forgotten.has(other) == (before.forgotten.has(other) and not (other == sensor and is_new))
+  }
+}

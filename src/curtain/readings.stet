@@ -31,3 +31,15 @@ spec fn Curtain.has_heard_all(self) -> Bool {
 spec fn Curtain.is_all_clear(self) -> Bool {
   @has_heard_all() and (every _, reading in @readings { reading.level is :clear })
 }
+
+// A report changes no other sensor's reading.
+spec fn keeps_other_readings(before: Curtain, after: Curtain, sensor: Sensor) -> Bool {
+  every other: Sensor {
+    other == sensor or after.readings.get(other) == before.readings.get(other)
+  }
+}
+
+// A sensor that has restarted goes on from this number, and would go unheard if it were too low.
+spec fn names_highest_number(after: Curtain, sensor: Sensor, outcome: Outcome) -> Bool {
+  if outcome is :ignored(highest) { after.readings.get(sensor)?.number == highest }
+}

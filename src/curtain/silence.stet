@@ -40,3 +40,36 @@ spec fn Curtain.is_quietest(self, sensor: Sensor) -> Bool {
       oldest < at or (oldest == at and sensor.position() <= other.position())
     })
 }
+
+// A heartbeat is no break or clearing, and extends no window, gap or muting cycle.
+spec fn takes_heartbeat_for_no_event(
+  before: Curtain,
+  after: Curtain,
+  sensor: Sensor,
+  reading: Reading,
+) -> Bool {
+  if before.readings.get(sensor) is some(last)
+      and reading.number == last.number + 1
+      and reading.level == last.level {
+    after.phase == before.phase
+      and (after.phase is not :muted(_) or after.last_clearing == before.last_clearing)
+  }
+}
+
+// A newly numbered report is a sign of life, from its own sensor alone, unless it comes while
+// resets are refused for a hold-up.
+spec fn notes_sign_of_life(
+  before: Curtain,
+  after: Curtain,
+  sensor: Sensor,
+  reading: Reading,
+  heard_until: MonotonicTime,
+) -> Bool {
+  is_sign = not before.has_seen(sensor, reading.number)
+    and not (before.phase is :tripped(_) and before.is_too_soon(heard_until))
+
+  every other: Sensor {
+    after.signs.latest.get(other)
+      == if other == sensor and is_sign { some(after.now) } else { before.signs.latest.get(other) }
+  }
+}
