@@ -18,11 +18,11 @@ pub type Phase =
 // What became of a sensor's report, or of a request from the panel.
 pub type Outcome =
   | accepted
-  | entered(Sensor)  // It was accepted, and staff must be told of that break.
-  | forgot(Sensor)  // It was accepted, and the beam has just stopped counting.
+  | entered(Sensor)                   // It was accepted, and staff must be told of that break.
+  | forgot(Sensor)                    // It was accepted, and the beam has just stopped counting.
   | ignored(highest: SequenceNumber)  // Its number was a repeat, or older.
-  | refused(Blocker)  // It was a reset, and the line stays tripped.
-  | unforgettable  // It was a `forget` of a lamp, or a configured or broken beam.
+  | refused(Blocker)                  // It was a reset, and the line stays tripped.
+  | unforgettable                     // It was a `forget`, and its sensor still counts.
 
 pub type Curtain {
   pub readonly settings: Settings,
@@ -50,28 +50,23 @@ pub type Curtain {
 
   // While it's tripped, when a report's outcome was last `entered` in this trip.
   last_entry: MonotonicTime? = none,
-
-  // The lamp that changed its level last, which tells which way a pallet left.
-  last_lamp: Lamp? = none,
-
-  // Every time that a lamp has changed its level. It's only for the claims, and isn't stored.
-  lamp_changes: ProofOnly<List<LampChange>> = proof_only([]),
+  lamps: LampHistory = LampHistory {},
 }
   // Muting starts only after A1, A2, B1 and B2 break in order, each within its window, with no
   // lamp clearing in between.
   claim every method {
     if old @phase is not :muted(_) and @phase is :muted(since) {
-      ends_with_b2(@lamp_changes, @settings) and since == @now
+      ends_with_b2(@lamps.changes, @settings) and since == @now
     }
   }
 
   // Partway through that, the changes so far are right, and the deadline is the awaited lamp's.
   claim if @phase is :entering(awaited, deadline) {
-    @now <= deadline and @lamp_changes.last() is some(last) and match awaited {
+    @now <= deadline and @lamps.changes.last() is some(last) and match awaited {
       :a1 => false
-      :a2 => ends_with_break(@lamp_changes, :a1) and deadline == last.at + @settings.a2_window
-      :b1 => ends_with_a2(@lamp_changes, @settings) and deadline == last.at + @settings.b1_window
-      :b2 => ends_with_b1(@lamp_changes, @settings) and deadline == last.at + @settings.b2_window
+      :a2 => ends_with_break(@lamps.changes, :a1) and deadline == last.at + @settings.a2_window
+      :b1 => ends_with_a2(@lamps.changes, @settings) and deadline == last.at + @settings.b1_window
+      :b2 => ends_with_b1(@lamps.changes, @settings) and deadline == last.at + @settings.b2_window
     }
   }
 
@@ -134,8 +129,8 @@ pub type Curtain {
   // Only a report changes a reading or is a sign of life.
   claim every method except [report] {
     identical(@readings, old @readings)
-      and @lamp_changes == old @lamp_changes
-      and @last_lamp == old @last_lamp
+      and @lamps.changes == old @lamps.changes
+      and @lamps.last == old @lamps.last
       and @last_clearing == old @last_clearing
   }
 
@@ -288,7 +283,7 @@ pub fn Curtain.report(
   // What trips the line (curtain/causes.stet).
   claim if is_new { trips_for_unmuted_break(before, self, sensor, reading) }
   claim trips_for_skipped_number(before, self, sensor, reading)
-  claim if is_new { trips_just_for_fault(before, self, sensor, reading) }
+  claim if is_new { trips_just_for_fault(before, @phase, sensor, reading) }
 
   // Muting cycles and their gaps (curtain/muting.stet, curtain/gaps.stet).
   claim records_lamp_change(before, self, sensor, reading)
@@ -306,30 +301,30 @@ pub fn Curtain.report(
   previous = @readings.get(sensor)
   if previous is some(last) and reading.number <= last.number { return :ignored(last.number) }
 
-  // A report that waited through a hold-up may be from a sensor that has died since.
-  is_sign_of_life = not @is_recovering(heard_until)
+  // Each subject judges the report by the state that it found.
+  phase = @phase_after(sensor, reading, previous)
+  last_clearing = @last_clearing_after(phase, sensor, previous?.level, reading.level)
+  is_sign_of_life = @is_sign_of_life(heard_until)
   is_entry = @is_entry_to_log(sensor, reading.level)
-  if is_entry { @last_entry = @now }
-  @phase = @phase_after(sensor, reading, previous)
-  if sensor is :lamp(lamp) and previous?.level != reading.level {
-    @last_lamp = lamp
-    @lamp_changes =
-      proof_only(@lamp_changes + [LampChange { lamp, level: reading.level, at: @now }])
-  }
 
-  if @phase is not :muted(_) {
-    @last_clearing = none
-  } else if sensor is :beam(_) and previous?.level == :broken and reading.level is :clear {
-    @last_clearing = @now
-  }
-
+  @phase = phase
+  @last_clearing = last_clearing
   @readings[sensor] = reading
   @forgotten.swap_remove(sensor)
+  @lamps.note_report(sensor, previous?.level, reading.level, @now)
   if is_sign_of_life { @signs.note(sensor, @now) }
+  if is_entry { @last_entry = @now }
   if is_entry { :entered(sensor) } else { :accepted }
 }
 
 fn Curtain.phase_after(self, sensor: Sensor, reading: Reading, previous: Reading?) -> Phase {
+  proved require previous == @readings.get(sensor) and not @has_seen(sensor, reading.number)
+
+  claim trips_just_for_fault(self, result, sensor, reading)
+  claim if result is :guarding | :entering(_, _) {
+    @are_beams_clear() and (sensor is :lamp(_) or reading.level is :clear)
+  }
+
   if @phase is :tripped(_) { return @phase }
 
   // What was lost or overtaken may have been a break, and it will be ignored if it comes now.

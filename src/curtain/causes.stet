@@ -51,7 +51,7 @@ spec fn Curtain.is_overdue(self, cause: Cause, now: MonotonicTime) -> Bool {
     (_, :muted(_)) => false
     (:window_expired(lamp), _) => @is_next(lamp)
       and window_of(lamp, @settings) is some(window)
-      and @lamp_changes.last() is some(last)
+      and @lamps.changes.last() is some(last)
       and now - last.at > window
     else => false
   }
@@ -84,12 +84,12 @@ spec fn trips_for_skipped_number(
 // A report trips a running line exactly if it's a fault, and names that as the cause.
 spec fn trips_just_for_fault(
   before: Curtain,
-  after: Curtain,
+  next: Phase,
   sensor: Sensor,
   reading: Reading,
 ) -> Bool {
   if before.phase is not :tripped(_) {
-    match after.phase {
+    match next {
       :tripped(cause) => before.is_fault(cause, sensor, reading)
       else => every cause: Cause { not before.is_fault(cause, sensor, reading) }
     }

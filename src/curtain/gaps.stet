@@ -2,6 +2,18 @@
 // broken one, the pallet has left the curtain, and whatever breaks a beam next is following it.
 part of curtain
 
+// Returns `last_clearing` as it should be after a new report, which leads to `phase`.
+fn Curtain.last_clearing_after(
+  self,
+  phase: Phase,
+  sensor: Sensor,
+  previous: Level?,
+  level: Level,
+) -> MonotonicTime? {
+  if phase is not :muted(_) { return none }
+  if sensor is :beam(_) and previous == :broken and level is :clear { @now } else { @last_clearing }
+}
+
 // If no beam is broken, the latest clearing is the one that began the gap.
 fn Curtain.has_pallet_left(self) -> Bool {
   @last_clearing is some(cleared) and @now - cleared > @settings.max_gap and @broken_beam() is none

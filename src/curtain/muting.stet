@@ -6,6 +6,27 @@ pub type CycleResult = passed | backed_out | tripped
 
 data LampChange { lamp: Lamp, level: Level, at: MonotonicTime }
 
+type LampHistory {
+  // The lamp that changed its level last, which tells which way a pallet left.
+  last: Lamp? = none,
+
+  // Every time that a lamp has changed its level. It's only for the claims, and isn't stored.
+  changes: ProofOnly<List<LampChange>> = proof_only([]),
+}
+
+fn LampHistory.note_report(
+  edit self,
+  sensor: Sensor,
+  previous: Level?,
+  level: Level,
+  now: MonotonicTime,
+) {
+  if sensor is :lamp(lamp) and previous != level {
+    @last = lamp
+    @changes = proof_only(@changes + [LampChange { lamp, level, at: now }])
+  }
+}
+
 fn Curtain.phase_after_break(self, lamp: Lamp) -> Phase {
   match (@phase, lamp) {
     (:guarding, :a1) => :entering(:a2, @now + @settings.a2_window)
@@ -39,7 +60,7 @@ pub fn Curtain.cycle_result(self) -> CycleResult {
   claim (result is :tripped) == (@phase is :tripped(_))
 
   if @phase is :tripped(_) { return :tripped }
-  if @last_lamp is some(:a1 | :a2) { :backed_out } else { :passed }
+  if @lamps.last is some(:a1 | :a2) { :backed_out } else { :passed }
 }
 
 // The lamps before this one are broken, and the rest aren't.
@@ -99,9 +120,9 @@ spec fn records_lamp_change(
       and sensor is :lamp(lamp)
       and before.readings.get(sensor)?.level != reading.level {
     change = LampChange { lamp, level: reading.level, at: after.now }
-    after.lamp_changes == before.lamp_changes + [change]
+    after.lamps.changes == before.lamps.changes + [change]
   } else {
-    after.lamp_changes == before.lamp_changes
+    after.lamps.changes == before.lamps.changes
   }
 }
 

@@ -2,6 +2,11 @@
 // newly numbered reports. src/signs.stet keeps their times.
 part of curtain
 
+// Whether a new report is one. If it waited through a hold-up, its sensor may have died since.
+fn Curtain.is_sign_of_life(self, heard_until: MonotonicTime) -> Bool {
+  not @is_recovering(heard_until)
+}
+
 // Only for a sensor that has reported.
 fn Curtain.is_silent(self, sensor: Sensor) -> Bool {
   limit = @settings.max_silence else return false
