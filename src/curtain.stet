@@ -28,30 +28,56 @@ pub type Curtain {
   pub readonly settings: Settings,
   pub readonly now: MonotonicTime,  // Reports and resets count as arriving at this time.
 
-  // When nothing was last waiting on the sensors' port. A break may have been lost since.
-  caught_up: MonotonicTime,
-
   // It starts tripped, so that restarting the supervisor can't clear a trip.
   pub readonly phase: Phase = :tripped(:startup),
 
   // Each sensor's latest reading. A beam above `settings.beams` counts once it has reported, so
   // that too low a setting can't hide a break.
   readings: Map<Sensor, Reading> = Map(),
-  signs: Signs = Signs(),
 
-  // These beams don't count until they report again. They keep their readings, so that a late copy
-  // of a report is still known for a repeat.
-  forgotten: Set<Sensor> = Set(),
-  panel_number: SequenceNumber? = none,  // The highest of its resets and its forgets.
-  stall_end: MonotonicTime? = none,      // When the latest hold-up ended, or `now` while it lasts.
+  // Muting: what the lamps have done.
+  lamps: LampHistory = LampHistory {},
 
-  // While it's muted, when a broken beam last cleared in this cycle.
+  // Gaps: while it's muted, when a broken beam last cleared in this cycle.
   last_clearing: MonotonicTime? = none,
 
-  // While it's tripped, when a report's outcome was last `entered` in this trip.
+  // Silence: each sensor's latest sign of life.
+  signs: Signs = Signs(),
+
+  // Hold-ups: when the sensors' listener last caught up, as of `now`, and when the latest hold-up
+  // ended. While one lasts, its end is `now`.
+  caught_up: MonotonicTime,
+  stall_end: MonotonicTime? = none,
+
+  // Entries: while it's tripped, when a report's outcome was last `entered` in this trip.
   last_entry: MonotonicTime? = none,
-  lamps: LampHistory = LampHistory {},
+
+  // The panel: its highest number, and the beams that don't count until they report again. Those
+  // keep their readings, so that a late copy of a report is still known for a repeat.
+  panel_number: SequenceNumber? = none,
+  forgotten: Set<Sensor> = Set(),
 }
+  // --- Trips ---
+  // While the line runs, every sensor has been heard from.
+  claim @phase is :tripped(_) or @has_heard_all()
+
+  // The line never runs unmuted with anything in the curtain.
+  claim if @phase is :guarding | :entering(_, _) {
+    every sensor, reading in @readings { sensor is :lamp(_) or reading.level is :clear }
+  }
+
+  // Only a reset clears a trip.
+  claim every method except [reset] {
+    if old @phase is :tripped(_) { @phase == old @phase }
+  }
+
+  // Nothing else changes a running line, since these four are the ones that claim a true cause.
+  claim every method except [report, advance, hear_unreadable_break, shut_down] {
+    old @phase is :tripped(_) or @phase == old @phase
+  }
+
+  // --- Muting ---
+
   // Muting starts only after A1, A2, B1 and B2 break in order, each within its window, with no
   // lamp clearing in between.
   claim every method {
@@ -70,14 +96,61 @@ pub type Curtain {
     }
   }
 
-  // While the line runs, every sensor has been heard from.
-  claim @phase is :tripped(_) or @has_heard_all()
+  // Until muting starts, the lamps that are broken are just those before the awaited one.
+  claim if @phase is :guarding { @is_next(:a1) }
+  claim if @phase is :entering(awaited, _) { @is_next(awaited) }
+
+  // The curtain is never left muted with nothing at the lamps.
+  claim if @phase is :muted(_) {
+    Lamp.all.any(lamp => @readings.get(:lamp(lamp))?.level == :broken)
+  }
+
+  // Muting never reaches its maximum time.
+  claim if @phase is :muted(since) { @now - since < @settings.max_muting }
+
+  // Nothing restarts the time of a muting cycle.
+  claim every method {
+    if (old @phase, @phase) is (:muted(began), :muted(since)) { since == began }
+  }
+
+  // --- Gaps ---
+
+  // A cycle can't inherit a gap from the one before.
+  claim if @phase is :entering(_, _) { @last_clearing is none }
+
+  // --- Silence ---
 
   // The line never runs while a lamp or a beam is silent.
   claim @phase is :tripped(_) or not @has_silent_sensor(@now)
 
   // A sign of life comes from a report, and is never dated ahead.
   claim every sensor, at in @signs.latest { @readings.has(sensor) and at <= @now }
+
+  // --- Hold-ups ---
+
+  // The line never runs while the supervisor has been behind for longer than `max_stall`.
+  claim @caught_up <= @now
+  claim if @now - @caught_up > @settings.max_stall { @phase is :tripped(_) and @stall_end == @now }
+
+  // However the line was before a hold-up, it's tripped for `max_stall` afterwards, so what waited
+  // can't start muting or clear a trip.
+  claim if @stall_end is some(end) and @now - end <= @settings.max_stall { @phase is :tripped(_) }
+
+  // Only a look at the clock moves the time, or finds a hold-up or its end.
+  claim every method except [advance] {
+    @now == old @now and @caught_up == old @caught_up and @stall_end == old @stall_end
+  }
+
+  // --- Entries ---
+
+  // A trip can't inherit an entry, which would keep its own first one out of the log.
+  claim @phase is :tripped(_) or @last_entry is none
+  claim every method except [report] { @phase is not :tripped(_) or @last_entry == old @last_entry }
+
+  // --- The panel ---
+
+  // Only the panel uses up its numbers.
+  claim every method except [reset, forget] { @panel_number == old @panel_number }
 
   // No lamp, configured beam or broken beam is ever forgotten. One that is has no sign of life left
   // to run out.
@@ -88,45 +161,14 @@ pub type Curtain {
       and not @signs.latest.has(sensor)
   }
 
-  // Until muting starts, the lamps that are broken are just those before the awaited one.
-  claim if @phase is :guarding { @is_next(:a1) }
-  claim if @phase is :entering(awaited, _) { @is_next(awaited) }
-
-  // The line never runs unmuted with anything in the curtain.
-  claim if @phase is :guarding | :entering(_, _) {
-    every sensor, reading in @readings { sensor is :lamp(_) or reading.level is :clear }
+  // Only a `forget` takes a sign of life away, and only a report brings a forgotten beam back.
+  claim every method except [report, forget] {
+    identical(@signs, old @signs) and identical(@forgotten, old @forgotten)
   }
 
-  // A cycle can't inherit a gap from the one before.
-  claim if @phase is :entering(_, _) { @last_clearing is none }
+  // --- What else stays as it is ---
 
-  // Nor can a trip inherit an entry, which would keep its own first one out of the log.
-  claim @phase is :tripped(_) or @last_entry is none
-  claim every method except [report] { @phase is not :tripped(_) or @last_entry == old @last_entry }
-
-  // The curtain is never left muted with nothing at the lamps.
-  claim if @phase is :muted(_) {
-    Lamp.all.any(lamp => @readings.get(:lamp(lamp))?.level == :broken)
-  }
-
-  // Muting never reaches its maximum time.
-  claim if @phase is :muted(since) { @now - since < @settings.max_muting }
-
-  // The line never runs while the supervisor has been behind for longer than `max_stall`.
-  claim @caught_up <= @now
-  claim if @now - @caught_up > @settings.max_stall { @phase is :tripped(_) and @stall_end == @now }
-
-  // However the line was before a hold-up, it's tripped for `max_stall` afterwards, so what waited
-  // can't start muting or clear a trip.
-  claim if @stall_end is some(end) and @now - end <= @settings.max_stall { @phase is :tripped(_) }
-
-  // Nothing restarts the time of a muting cycle, or changes the settings.
-  claim every method {
-    if (old @phase, @phase) is (:muted(began), :muted(since)) { since == began }
-  }
-  claim every method { @settings == old @settings }
-
-  // Only a report changes a reading or is a sign of life.
+  // Only a report changes a reading, the lamps' history or a gap.
   claim every method except [report] {
     identical(@readings, old @readings)
       and @lamps.changes == old @lamps.changes
@@ -134,29 +176,9 @@ pub type Curtain {
       and @last_clearing == old @last_clearing
   }
 
-  // Only a `forget` takes a sign of life away, and only a report brings a forgotten beam back.
-  claim every method except [report, forget] {
-    identical(@signs, old @signs) and identical(@forgotten, old @forgotten)
-  }
-
-  // Only a look at the clock moves the time, or finds a hold-up or its end.
-  claim every method except [advance] {
-    @now == old @now and @caught_up == old @caught_up and @stall_end == old @stall_end
-  }
-
-  // The time never goes back.
+  // The time never goes back, and the settings never change.
   claim every method { @now >= old @now }
-
-  // Only the panel uses up its numbers, and only a reset clears a trip.
-  claim every method except [reset, forget] { @panel_number == old @panel_number }
-  claim every method except [reset] {
-    if old @phase is :tripped(_) { @phase == old @phase }
-  }
-
-  // Nothing else changes a running line, since these four are the ones that claim a true cause.
-  claim every method except [report, advance, hear_unreadable_break, shut_down] {
-    old @phase is :tripped(_) or @phase == old @phase
-  }
+  claim every method { @settings == old @settings }
 
 pub fn Curtain.new(settings: Settings, now: MonotonicTime) -> Curtain {
   claim result.phase is :tripped(:startup) and result.readings.is_empty()
