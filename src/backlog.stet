@@ -1,55 +1,57 @@
-// How far the listeners have got with their sockets' queues. After a hold-up, no length of time
-// is sure to be enough to read all that waited, and a queue that never empties may be losing
-// breaks.
+// When the listeners caught up with their sockets' queues. They note that here, and the supervisor
+// passes it on to the rules. src/curtain/hold_ups.stet says how these times are used.
 import ./curtain { CatchUps }
 import ./protocol { Listener }
 
-pub shared port Backlog = EmptyTimes { note_empty, heard_until, caught_up, take_catch_ups }
-
-default Backlog = EmptyTimes {}
-
-// When each listener last found nothing waiting.
-pub type EmptyTimes {
-  sensors: MonotonicTime = MonotonicTime.distant_past(),
-  panel: MonotonicTime = MonotonicTime.distant_past(),
-  catch_ups: CatchUps? = none,  // Those of the sensors' listener that haven't been taken.
+pub shared port Backlog = CatchUpTimes {
+  note_catch_up,
+  heard_until,
+  sensors_caught_up,
+  take_catch_ups,
 }
 
-pub fn EmptyTimes.note_empty(edit self, listener: Listener, at: MonotonicTime) {
+default Backlog = CatchUpTimes {}
+
+pub type CatchUpTimes {
+  // When each listener last caught up.
+  sensors: MonotonicTime = MonotonicTime.distant_past(),
+  panel: MonotonicTime = MonotonicTime.distant_past(),
+
+  // When the sensors' listener first did since `take_catch_ups`.
+  first_untaken: MonotonicTime? = none,
+}
+
+pub fn CatchUpTimes.note_catch_up(edit self, listener: Listener, at: MonotonicTime) {
   claim @sensors == if listener is :sensors { at } else { old @sensors }
   claim @panel == if listener is :panel { at } else { old @panel }
 
   // The panel's port has no bearing on whether the supervisor is behind.
-  claim @catch_ups
-    == if listener is :sensors {
-      some(CatchUps { first: (old @catch_ups)?.first else at, last: at })
-    } else {
-      old @catch_ups
-    }
+  claim @first_untaken
+    == if listener is :sensors { some((old @first_untaken) else at) } else { old @first_untaken }
 
   match listener {
     :sensors => {
       @sensors = at
-      @catch_ups = CatchUps { first: @catch_ups?.first else at, last: at }
+      if @first_untaken is none { @first_untaken = at }
     }
     :panel => @panel = at
   }
 }
 
 // Every datagram that arrived before this time has been handled.
-pub fn EmptyTimes.heard_until(self) -> MonotonicTime {
+pub fn CatchUpTimes.heard_until(self) -> MonotonicTime {
   claim result <= @sensors and result <= @panel
 
   min(@sensors, @panel)
 }
 
-// When nothing was last waiting on the sensors' port.
-pub fn EmptyTimes.caught_up(self) -> MonotonicTime { @sensors }
+pub fn CatchUpTimes.sensors_caught_up(self) -> MonotonicTime { @sensors }
 
 // Returns none if the sensors' listener hasn't caught up since the last call.
-pub fn EmptyTimes.take_catch_ups(edit self) -> CatchUps? {
-  claim result == old @catch_ups and @catch_ups is none
+pub fn CatchUpTimes.take_catch_ups(edit self) -> CatchUps? {
+  claim result == (old @first_untaken).map(first => CatchUps { first, last: @sensors })
+    and @first_untaken is none
   claim @sensors == old @sensors and @panel == old @panel
 
-  @catch_ups.take()
+  CatchUps { first: try @first_untaken.take(), last: @sensors }
 }

@@ -47,7 +47,7 @@ pub type Curtain {
   // Hold-ups: when the sensors' listener last caught up, as of `now`, and when the latest hold-up
   // ended. While one lasts, its end is `now`.
   caught_up: MonotonicTime,
-  stall_end: MonotonicTime? = none,
+  hold_up_end: MonotonicTime? = none,
 
   // Entries: while it's tripped, when a report's outcome was last `entered` in this trip.
   last_entry: MonotonicTime? = none,
@@ -130,15 +130,17 @@ pub type Curtain {
 
   // The line never runs while the supervisor has been behind for longer than `max_stall`.
   claim @caught_up <= @now
-  claim if @now - @caught_up > @settings.max_stall { @phase is :tripped(_) and @stall_end == @now }
+  claim if @now - @caught_up > @settings.max_stall {
+    @phase is :tripped(_) and @hold_up_end == @now
+  }
 
   // However the line was before a hold-up, it's tripped for `max_stall` afterwards, so what waited
   // can't start muting or clear a trip.
-  claim if @stall_end is some(end) and @now - end <= @settings.max_stall { @phase is :tripped(_) }
+  claim if @hold_up_end is some(end) and @now - end <= @settings.max_stall { @phase is :tripped(_) }
 
   // Only a look at the clock moves the time, or finds a hold-up or its end.
   claim every method except [advance] {
-    @now == old @now and @caught_up == old @caught_up and @stall_end == old @stall_end
+    @now == old @now and @caught_up == old @caught_up and @hold_up_end == old @hold_up_end
   }
 
   // --- Entries ---
@@ -186,8 +188,9 @@ pub fn Curtain.new(settings: Settings, now: MonotonicTime) -> Curtain {
   Curtain { settings, now, caught_up: now }
 }
 
-// A break at the last instant of a window is in time, and so is a sign of life at the last instant
-// of `max_silence`. But muting is over at its maximum.
+// Takes a look at the clock, and trips the line if there has been a hold-up (curtain/hold_ups.stet)
+// or a limit has run out. A break at the last instant of a window is in time, and so is a sign of
+// life at the last instant of `max_silence`. But muting is over at its maximum.
 pub fn Curtain.advance(edit self, now: MonotonicTime, catch_ups: CatchUps?) {
   // An earlier time would stretch a window, or the maximum. The clock should never give one, and
   // if it does, the panic ends the supervisor, whose silence stops the line.
@@ -200,13 +203,13 @@ pub fn Curtain.advance(edit self, now: MonotonicTime, catch_ups: CatchUps?) {
   // sensors' port. It lasts until both have happened.
   spec was_paused = now - old @now > (old @settings).max_stall
   spec was_behind = (catch_ups?.first else now) - old @caught_up > (old @settings).max_stall
-  claim @stall_end
+  claim @hold_up_end
     == if was_paused {
       some(now)
     } else if was_behind {
       some(catch_ups?.first else now)
     } else {
-      old @stall_end
+      old @hold_up_end
     }
 
   // It's the cause, even if another limit ran out during it.
@@ -238,16 +241,16 @@ pub fn Curtain.advance(edit self, now: MonotonicTime, catch_ups: CatchUps?) {
     }
   }
 
-  stall_end = @end_of_stall(now, catch_ups)
+  hold_up_end = @end_of_hold_up(now, catch_ups)
   silent = @longest_silent(now)
   is_deadline_first = silent is none or @time_to_deadline() <= @time_to_silence()
   @now = now
   if catch_ups is some(times) { @caught_up = times.last }
-  if stall_end is not none { @stall_end = stall_end }
+  if hold_up_end is not none { @hold_up_end = hold_up_end }
 
   @phase = match @phase {
     :tripped(_) => @phase
-    _ if stall_end is not none => :tripped(:stalled)
+    _ if hold_up_end is not none => :tripped(:stalled)
     :entering(lamp, deadline) if is_deadline_first and now > deadline =>
       :tripped(:window_expired(lamp))
     :muted(since) if is_deadline_first and now - since >= @settings.max_muting =>
@@ -272,7 +275,7 @@ pub fn Curtain.time_to_sleep(self) -> Duration {
   sleep = min(@time_left(), @settings.check_interval())
   if @phase is :tripped(_) { return sleep }
 
-  min(sleep, @settings.max_stall - (@now - @caught_up) + 1us)
+  min(sleep, @time_to_hold_up())
 }
 
 // How long it is until a limit runs out and trips the line, if no sensor reports.

@@ -245,11 +245,11 @@ test "after a hold-up, resets are refused up to and including the limit's last m
   var curtain = running()
   curtain.set(beams, :broken)
   curtain.wait(1m)
-  expect curtain.press(2) == :refused(:stall)
+  expect curtain.press(2) == :refused(:recovering)
 
   curtain.set(beams, :clear)
   curtain.wait(20s)
-  expect curtain.press(3) == :refused(:stall) and curtain.phase == :tripped(cause)
+  expect curtain.press(3) == :refused(:recovering) and curtain.phase == :tripped(cause)
 
   curtain.wait(1us)
   expect curtain.press(3) == :ignored(3)
@@ -259,11 +259,11 @@ test "after a hold-up, resets are refused up to and including the limit's last m
 test "a reset is refused until all that waited through a hold-up has been handled" {
   var curtain = running()
   curtain.wait(1m)
-  stall_end = curtain.now
+  hold_up_end = curtain.now
   for _ in 0..3 { curtain.wait(20s) }
 
-  expect curtain.reset(2, stall_end - 1us) == :refused(:stall)
-  expect curtain.reset(3, stall_end) == :accepted
+  expect curtain.reset(2, hold_up_end - 1us) == :refused(:recovering)
+  expect curtain.reset(3, hold_up_end) == :accepted
 }
 
 test "the sensors' port may be behind up to and including the limit's last microsecond" {
@@ -284,12 +284,12 @@ test "being behind holds off resets and signs of life until the limit after catc
   var curtain = running(max_silence: 1h)
   for _ in 0..10 { curtain.advance(curtain.now + 10s, none) }
 
-  expect curtain.press(2) == :refused(:stall)
+  expect curtain.press(2) == :refused(:recovering)
 
   curtain.advance(curtain.now + 5s, CatchUps { first: curtain.now + 1s, last: curtain.now + 4s })
   curtain.wait(16s)
   curtain.set("beam3", :clear)
-  expect curtain.press(3) == :refused(:stall)
+  expect curtain.press(3) == :refused(:recovering)
 
   curtain.wait(1us)
   expect curtain.press(4) == :refused(:silent(:beam(3)))
@@ -615,7 +615,7 @@ test "a forgotten beam that comes back just after a hold-up is silent, and can b
   curtain.set("beam3", :clear)
   expect curtain.needing_attention() == [Attention { sensor: :beam(3), problem: :silent }]
   expect curtain.forget(3, :beam(3)) == :forgot(:beam(3))
-  expect curtain.needing_attention().is_empty() and curtain.press(4) == :refused(:stall)
+  expect curtain.needing_attention().is_empty() and curtain.press(4) == :refused(:recovering)
 }
 
 test "a later entry in a trip is told from exactly a second after the last one that was" {

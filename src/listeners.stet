@@ -167,7 +167,7 @@ fn receive_in_turn(
   claim before Udp.receive_now(_, _, max_bytes) { max_bytes >= 65_535 }
 
   // The time is from before the socket was found empty, since a hold-up may come in between.
-  claim before Backlog.note_empty(noted, at) {
+  claim before Backlog.note_catch_up(noted, at) {
     noted == listener
       and last Clock.monotonic returned at
       and after Clock.monotonic returned _ { Udp.receive_now returned :empty }
@@ -185,7 +185,7 @@ fn receive_in_turn(
     :refused => :refused
     :closed => :closed
     :empty => {
-      Backlog.note_empty(listener, now)
+      Backlog.note_catch_up(listener, now)
       tasks.limit_waits(interval, () => Udp.receive(socket, edit into, max_udp_size))
     }
   }
@@ -195,6 +195,6 @@ fn receive_in_turn(
 // Taking turns isn't enough for a large curtain, whose reports would fall behind the panel's slower
 // requests. So the panel's listener also sleeps once the sensors' has been behind for `interval`.
 fn give_way(listener: Listener, now: MonotonicTime, interval: Duration) {
-  is_in_the_way = listener is :panel and now - Backlog.caught_up() > interval
+  is_in_the_way = listener is :panel and now - Backlog.sensors_caught_up() > interval
   _ = tasks.sleep(if is_in_the_way { give_way_time } else { 0s })
 }

@@ -69,7 +69,7 @@ test "the panel's queue gives way to the sensors' port, but only while that's fa
   :ok(client) = Udp.connect("127.0.0.1", 7001) else panic("couldn't open a socket")
   for _ in 0..10 { expect Udp.write(client, "sensors 1") == :sent }
 
-  Backlog.note_empty(:sensors, Clock.monotonic())
+  Backlog.note_catch_up(:sensors, Clock.monotonic())
   _ = tasks.sleep(behind)
   began = Clock.monotonic()
   tasks.cancel_when(

@@ -18,7 +18,7 @@ import ./warnings
 claim never uses Udp except [net.listen_udp, listeners.serve]
 claim never uses mailbox.call except [listeners.serve]
 claim never uses Requests.reply except [supervisor.run]
-claim never uses Backlog.note_empty except [listeners.receive_in_turn]
+claim never uses Backlog.note_catch_up except [listeners.receive_in_turn]
 claim never uses Backlog.take_catch_ups except [supervisor.run]
 
 // Lets pallets through a light curtain, and trips the line for anything else.

@@ -90,6 +90,8 @@ pub fn run(settings: Settings, began: MonotonicTime) {
     invariant is_latest(state)
 
     call = tasks.limit_waits(state.time_to_sleep(), () => mailbox.receive(Requests))
+
+    // This is a look, which finds any hold-up. src/curtain/hold_ups.stet says how.
     catch_ups = Backlog.take_catch_ups()
     now = Clock.monotonic()
     change(edit state, (edit curtain) => curtain.advance(now, catch_ups))

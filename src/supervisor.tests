@@ -73,7 +73,7 @@ fn report(label: Str, number: SequenceNumber, level: Level) -> Answer {
 // Stands in for a listener with nothing waiting on the sensors' port.
 fn keep_up() {
   loop {
-    Backlog.note_empty(:sensors, Clock.monotonic())
+    Backlog.note_catch_up(:sensors, Clock.monotonic())
     if tasks.sleep(settings.check_interval()) is not :woke { return }
   }
 }
@@ -177,7 +177,7 @@ test "a hold-up before the supervisor's first step keeps a reset from clearing t
     () => {
       for label in ["A1", "A2", "B1", "B2", "beam1"] { _ = report(label, 1, :clear) }
 
-      expect submit(:reset(1)).outcome == :refused(:stall)
+      expect submit(:reset(1)).outcome == :refused(:recovering)
     },
     () => run(settings, began),
   )
@@ -188,10 +188,10 @@ test "the line trips as soon as the sensors' port has been behind too long, thou
   supervise_alone(() => {
     _ = tasks.sleep(100ms)
     caught_up = Clock.monotonic()
-    Backlog.note_empty(:sensors, caught_up)
+    Backlog.note_catch_up(:sensors, caught_up)
     for _ in 0..30 {
       _ = tasks.sleep(100ms)
-      Backlog.note_empty(:panel, Clock.monotonic())
+      Backlog.note_catch_up(:panel, Clock.monotonic())
     }
 
     expect 2s < Log.last_trip - caught_up <= 2s + 1ms

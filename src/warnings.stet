@@ -35,7 +35,7 @@ fn Warnings.reset_refused(edit self, blocker: Blocker) {
     :sensor(sensor) => @refused.warn("reset refused", [("sensor", "{sensor.label()}")])
     :silent(sensor) =>
       @refused.warn("reset refused", [("sensor", "{sensor.label()}"), ("reason", "silent")])
-    :stall => @refused.warn("reset refused", [("reason", "stalled")])
+    :recovering => @refused.warn("reset refused", [("reason", "stalled")])
   }
 }
 

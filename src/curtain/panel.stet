@@ -5,15 +5,14 @@ part of curtain
 pub type Blocker =
   | sensor(Sensor)  // It wasn't known to be clear.
   | silent(Sensor)  // It was silent, whatever its level.
-  | stall           // It, or a report that's still to come, may have waited through a hold-up.
+  | recovering      // It, or a report that's still to come, may have waited through a hold-up.
 
 // A refused reset uses up its number, so that a late copy can't restart the line by surprise.
 // Every datagram that arrived before `heard_until` has been handled, on both ports.
 pub fn Curtain.reset(edit self, number: SequenceNumber, heard_until: MonotonicTime) -> Outcome {
   // A repeated or older number changes nothing. Any other clears a trip exactly if all is clear,
-  // no sensor is silent, no hold-up has just ended, and nothing that waited through one is still to
-  // be handled.
-  spec is_too_soon = (old self).is_too_soon(heard_until)
+  // no sensor is silent, and the supervisor isn't recovering from a hold-up.
+  spec is_in_recovery = (old self).is_in_recovery(heard_until)
   claim if old @panel_number is some(last) and number <= last {
     result == :ignored(last) and identical(self, old self)
   } else {
@@ -23,7 +22,7 @@ pub fn Curtain.reset(edit self, number: SequenceNumber, heard_until: MonotonicTi
         == if old @phase is :tripped(_)
             and @is_all_clear()
             and not @has_silent_sensor(@now)
-            and not is_too_soon {
+            and not is_in_recovery {
               :guarding
             } else {
               old @phase
@@ -34,17 +33,17 @@ pub fn Curtain.reset(edit self, number: SequenceNumber, heard_until: MonotonicTi
   claim if result is :accepted { @phase is not :tripped(_) }
   claim if result is :refused(blocker) {
     @phase is :tripped(_) and match blocker {
-      :stall => is_too_soon
-      :sensor(sensor) => not is_too_soon
+      :recovering => is_in_recovery
+      :sensor(sensor) => not is_in_recovery
         and @readings.get(sensor)?.level != :clear
         and not @is_silent_at(sensor, @now)
-      :silent(sensor) => not is_too_soon and @is_silent_at(sensor, @now)
+      :silent(sensor) => not is_in_recovery and @is_silent_at(sensor, @now)
     }
   }
 
   if use_up_number(edit @panel_number, number) is some(ignored) { return ignored }
   if @phase is not :tripped(_) { return :accepted }
-  if @is_recovering(heard_until) { return :refused(:stall) }
+  if @is_recovering(heard_until) { return :refused(:recovering) }
   if @reset_blocker() is some(blocker) { return :refused(blocker) }
 
   @phase = :guarding

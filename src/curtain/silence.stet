@@ -61,8 +61,8 @@ spec fn takes_heartbeat_for_no_event(
   }
 }
 
-// A newly numbered report is a sign of life, from its own sensor alone, unless it comes while
-// resets are refused for a hold-up.
+// A newly numbered report is a sign of life, from its own sensor alone, unless it comes while the
+// supervisor is recovering from a hold-up.
 spec fn notes_sign_of_life(
   before: Curtain,
   after: Curtain,
@@ -71,7 +71,7 @@ spec fn notes_sign_of_life(
   heard_until: MonotonicTime,
 ) -> Bool {
   is_sign = not before.has_seen(sensor, reading.number)
-    and not (before.phase is :tripped(_) and before.is_too_soon(heard_until))
+    and not (before.phase is :tripped(_) and before.is_in_recovery(heard_until))
 
   every other: Sensor {
     after.signs.latest.get(other)
