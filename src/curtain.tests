@@ -39,10 +39,10 @@ fn running(max_silence: TimeLimit? = none) -> Curtain {
 }
 
 test "a reset is refused until every sensor has reported" {
-  silent = each("A1", "A2", "B1", "B2", "beam1", "beam2")
+  unheard = each("A1", "A2", "B1", "B2", "beam1", "beam2")
   var curtain = Curtain.new(settings, Clock.monotonic())
-  curtain.set("A1 A2 B1 B2 beam1 beam2".replace(silent, ""), :clear)
-  expect curtain.press(1) == :refused(:sensor(sensor_named(silent)))
+  curtain.set("A1 A2 B1 B2 beam1 beam2".replace(unheard, ""), :clear)
+  expect curtain.press(1) == :refused(:sensor(sensor_named(unheard)))
   expect curtain.phase == :tripped(:startup)
 }
 

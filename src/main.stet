@@ -14,10 +14,13 @@ import ./sensors { BeamNumber }
 import ./supervisor { Requests }
 import ./warnings
 
-// Every request and every reply passes through these two functions, and so meets their claims.
+// Every request and every reply passes through `listeners.serve` and `supervisor.run`, and so meets
+// their claims.
 claim never uses Udp except [net.listen_udp, listeners.serve]
 claim never uses mailbox.call except [listeners.serve]
 claim never uses Requests.reply except [supervisor.run]
+
+// Only a listener says that it has caught up, and only the supervisor takes those times.
 claim never uses Backlog.note_catch_up except [listeners.receive_in_turn]
 claim never uses Backlog.take_catch_ups except [supervisor.run]
 
@@ -76,8 +79,9 @@ fn serve(
   sensor_socket: net.Socket,
   panel_socket: net.Socket,
 ) {
-  // A flood of datagrams mustn't crowd the trips out of the log. So each line is either for a
-  // change of phase or a forgotten beam, or is a warning whose pace is limited.
+  // A flood of datagrams mustn't crowd the trips out of the log. So each line is for the start, a
+  // change of phase, a `curtain entered` or a forgotten beam, or is a warning whose pace is
+  // limited.
   claim never uses Log except [
     journal.record_start,
     journal.record_change,

@@ -98,10 +98,13 @@ pub fn format_reply(request: Request, answer: Answer) -> Text {
   }
 }
 
+// This is the only reply that goes on after the state, so it needs a proof of its own that the
+// state is still the fourth word. It's apart from `format_reply` to keep that proof out of the way.
 fn format_list_reply(number: SequenceNumber, phase: Phase, list: Str) -> Text {
   claim result.words().get(3) == line_state(phase).words().get(0)
   claim if phase is :tripped(cause) { result.words().get(4) == cause.name }
 
+  // The prover can count the words of these two pieces, but not those of one long string.
   head = "sensors {number} ok"
   prove head.word_list().size == 3
   rest = "{line_state(phase)} {list}\n"

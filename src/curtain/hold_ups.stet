@@ -15,7 +15,7 @@
 //
 // The work is shared like this:
 //
-// 1. `listeners.receive_in_turn` notes each catch-up in the `Backlog`, and looks at a quiet socket
+// 1. `listeners.receive_in_turn` notes each catch-up in the `Backlog`, and tries a quiet socket
 //    again every `check_interval`. With `give_way`, it keeps a flood on the panel's port from
 //    putting the supervisor behind.
 // 2. `supervisor.run` takes a look before each request, and at least every `check_interval`. It
