@@ -24,33 +24,16 @@
 ## Other rules
 
 - The events on each port count in their order of arrival.
-- If the machine's steady clock ever goes back, the supervisor ends at once, and its silence stops the line.
-- A break at the last instant of its window is in time. Muting is already over at exactly its maximum time, which runs from B2's break.
-- A reset at exactly `--max-stall` after a hold-up's end is still refused.
-- The supervisor has caught up when it finds nothing waiting on the sensors' port. Any datagram keeps it behind, even one that's unreadable or too long.
-- Once the sensors' port has gone a quarter of `--max-stall` without catching up, the panel's queue is read at one datagram a millisecond, so that a flood there can't keep it behind.
-- Muting ends when the last lamp clears. The lamps may clear in any order.
-- Only one pallet passes at a time: the next one trips the line if it breaks A1 before the last has cleared every lamp.
-- A lamp that reports its present level under a new number hasn't broken again, and a beam that does so doesn't start or restart a gap.
-- A report that skips a number trips as `missed_event`, even if it's also a break that would trip the line.
-- A report that skips a number is still a sign of life.
-- No report is a sign of life while resets are refused for a hold-up. A sensor whose first report comes then is silent at once.
-- A sensor falls silent one microsecond after `--max-silence`. If a window or the maximum is over by that same microsecond, it's the cause of the trip.
+- At the exact instant of a limit, a break is still within its window, a sensor isn't yet silent and a reset after a hold-up is still refused. But muting is already over, and a second `curtain entered` is logged.
+- A report that skips a number trips as `missed_event`, even if it's also a break that would trip the line, or comes from a forgotten beam. It's still a sign of life.
 - Of several silent sensors, a trip names the one silent longest, and on a tie the first of A1, A2, B1, B2 and then the beams by number.
-- A sensor that was healthy through a hold-up can be silent after it, until its next heartbeat.
-- `sensors` lists only sensors, so just after a hold-up a reset can be refused while the list is empty.
-- A beam above `--beams` needn't report before a reset, but once it does, it counts like any other until it's forgotten.
-- A beam whose latest report is `broken` can't be forgotten, by rule 3, and a forgotten beam keeps its number, by rule 4.
-- A forgotten beam counts again from its next newly numbered report. If that skips a number, it trips as `missed_event`, since what it skipped may have been a break.
-- A `forget` works whether the line is running, muted or tripped, and even just after a hold-up. A beam that comes back while resets are refused for one is silent at once.
-- A refused reset or `forget` uses up its number, so the panel has to be pressed again. A reset while the line isn't tripped does nothing else.
-- A trip keeps its first cause, and later faults aren't logged as trips until it's reset.
-- A second `curtain entered` in a trip is logged from exactly a second after the last. A break that waited through a hold-up is an entry during the `stalled` trip.
-- A datagram that's unreadable, too long or on the wrong port gets no reply, and changes nothing unless it trips the line as `unreadable`.
+- Any datagram on the sensors' port keeps the supervisor behind, even one that's unreadable or too long. Once it has been behind for a quarter of `--max-stall`, it reads the panel's queue at one datagram a millisecond, so that a flood there can't keep it behind.
+- A healthy sensor can be silent after a hold-up, until its next heartbeat. One that first reports while resets are refused for a hold-up is silent at once, and so is a forgotten beam that comes back then.
+- Just after a hold-up, a reset can be refused while `sensors` lists nothing.
+- A break that waited through a hold-up is an entry during the `stalled` trip.
+- A `forget` works whether the line is guarding, muted or tripped, and even just after a hold-up. One that's refused, or that finds nothing to forget, isn't logged.
 - A reply that can't be sent within 1 ms is dropped, so each holds up the datagrams behind it for no longer than that.
-- If either socket fails, the supervisor logs a `shutdown` trip, stops answering on both ports and exits with 1.
-- Unreadable datagrams, those on the wrong port and older numbers are logged as `datagram ignored`, at most once a second for each port.
-- A datagram over 512 bytes is logged as `datagram too long`, at most once an hour for each port.
+- If either socket fails, the supervisor logs a `shutdown` trip and stops answering on both ports.
+- Warnings are paced, apart for each port. Unreadable datagrams, those on the wrong port and older numbers are logged as `datagram ignored`, at most once a second. A datagram over 512 bytes is logged as `datagram too long`, at most once an hour.
 - A refused reset is logged as `reset refused`, at most once a second. The line has `"reason":"stalled"` just after a hold-up, even if a sensor is broken too, and otherwise a sensor that held it off, with `"reason":"silent"` if that one is silent.
-- Each `forget` that makes a beam stop counting is logged as `beam forgotten`, however close together they come. One with an older number is logged as `datagram ignored`, as a reset is, and no other is logged.
 - A muting cycle that's cut off by a crash, or by a signal such as SIGHUP, has a start in the log but no end.
